@@ -1,0 +1,77 @@
+// The land is divided into squares, which are counted from its north-west corner.
+
+// The length of a square's side.
+pub const square_metres = 5
+
+// A square may lie beyond the edge of the map.
+pub data Square { column: Int, row: Int }
+
+pub fn Square.moved(self, east: Int, south: Int) -> Square {
+  Square { column: @column + east, row: @row + south }
+}
+
+// The four squares that share a side with this one.
+pub fn Square.neighbours(self) -> [Square; 4] {
+  [@moved(0, -1), @moved(1, 0), @moved(0, 1), @moved(-1, 0)]
+}
+
+// The distance between the squares' centres.
+pub fn Square.metres_to(self, other: Square) -> F64 {
+  east = F64(other.column - @column)
+  south = F64(other.row - @row)
+  (east * east + south * south).sqrt() * F64(square_metres)
+}
+
+// One value for each square of the map.
+pub type Grid<T> { pub readonly columns: Size, pub readonly rows: Size, values: List<T> }
+  claim @values.size == @columns * @rows
+
+pub fn Grid.filled_by<T>(columns: Size, rows: Size, value: fn(Square) -> T) -> Grid<T> {
+  var values = List<T>()
+  for row in 0..rows {
+    for column in 0..columns { values.push(value(Square { column, row })) }
+  }
+
+  Grid { columns, rows, values }
+}
+
+// Makes a grid of the same size as this one.
+pub fn Grid.map_squares<T, U>(self, value: fn(Square) -> U) -> Grid<U> {
+  Grid.filled_by(@columns, @rows, value)
+}
+
+pub fn Grid.has(self, square: Square) -> Bool {
+  0 <= square.column < @columns and 0 <= square.row < @rows
+}
+
+pub fn Grid.at(self, square: Square) -> edit T {
+  require @has(square)
+
+  @values[square.row * @columns + square.column]
+}
+
+// Every square, in reading order.
+pub fn Grid.squares(self) -> List<Square> { @map_squares(square => square).values }
+
+// The squares of the map that are at most `reach` columns and `reach` rows from `centre`.
+pub fn Grid.each_near(self, centre: Square, reach: Int, visit: fn(Square)) {
+  for row in max(centre.row - reach, 0)..min(centre.row + reach + 1, @rows) {
+    for column in max(centre.column - reach, 0)..min(centre.column + reach + 1, @columns) {
+      visit(Square { column, row })
+    }
+  }
+}
+
+// Marks the squares that a walker from beyond the map can step on. An impassable square can be
+// stepped on, but not crossed.
+pub fn Grid.reached_from_outside(self, is_passable: fn(Square) -> Bool) -> Grid<Bool> {
+  var reached = @map_squares(_ => false)
+  var waiting = @squares().filter(square => square.neighbours().any(next => not @has(next)))
+  while waiting.pop() is some(square) {
+    if not @has(square) or reached.at(square) { continue }
+    reached.at(square) = true
+    if is_passable(square) { waiting.extend(square.neighbours()) }
+  }
+
+  reached
+}
