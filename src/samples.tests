@@ -1,0 +1,26 @@
+// Small inputs that several modules' tests share.
+import ./grid { Square }
+import ./species { Species }
+import ./stand { Origin, SpeciesId, Tree }
+
+pub const species_header = "name,adult_m,max_m,crown_m,growth_cm,lifespan,seedlings,spread_m,light_need,drought_tolerance,palatability\n"
+
+pub const species_csv =
+  species_header + "weira,8,20,12,30,300,3,15,12,60,90\n" + "bisana,8,16,10,80,60,4,15,45,70,10\n"
+
+pub const weira = 0
+pub const bisana = 1
+
+pub fn two_species() -> List<Species> {
+  species.read(species_csv) catch _ { panic("the sample is valid") }
+}
+
+pub fn tree(
+  species: SpeciesId,
+  column: Int,
+  row: Int,
+  height_m: F64,
+  origin: Origin = :seeded,
+) -> Tree {
+  Tree { species, square: Square { column, row }, origin, height_m, age: 10 }
+}

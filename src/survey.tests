@@ -1,0 +1,43 @@
+import ./samples { bisana, two_species, weira }
+
+fn read_rows(rows: Str) -> List<Tree> {
+  read("species,east_m,south_m,height_m,age\n" + rows, site.read("fff\nf+f"), two_species())
+}
+
+test "each tree is put in its square, and is old if it's already an adult" {
+  expect read_rows("weira,5,9.9,8,120\nbisana,14.9,0,7.9,") == [
+    Tree {
+      species: weira,
+      square: Square { column: 1, row: 1 },
+      origin: :surveyed_old,
+      height_m: 8.0,
+      age: 120,
+    },
+    Tree {
+      species: bisana,
+      square: Square { column: 2, row: 0 },
+      origin: :surveyed_young,
+      height_m: 7.9,
+      age: 14,
+    },
+  ]
+}
+
+test "the age column may be left out, and other columns are ignored" {
+  text = "tag,species,east_m,south_m,height_m\nA1,weira,1,1,10"
+  expect read(text, site.read("f"), two_species())[0].age == 46
+}
+
+test "a tree off the map is refused" {
+  position = each("15,0", "0,10", "-0.1,0", "0,1e300")
+  expect read_rows("weira,{position},9,") fails Mistake {
+    message: "line 2: the tree is off the map, which is 15 m east by 10 m south",
+  }
+}
+
+test "a survey needs known species and an old canopy" {
+  expect read_rows("tid,1,1,9,") fails Mistake { message: "line 2: \"tid\" isn't in species.csv" }
+  expect read_rows(each("", "weira,1,1,3,")) fails Mistake {
+    message: "no tree has reached its species' adult_m, so there's no old canopy",
+  }
+}
