@@ -1,5 +1,6 @@
 // Small inputs that several modules' tests share.
 import ./grid { Square }
+import ./site { Site }
 import ./species { Species }
 import ./stand { Origin, SpeciesId, Tree }
 
@@ -23,4 +24,18 @@ pub fn tree(
   origin: Origin = :seeded,
 ) -> Tree {
   Tree { species, square: Square { column, row }, origin, height_m, age: 10 }
+}
+
+// A square map that's all forest.
+pub fn forest_site(side: Size) -> Site { site_of(("f".repeat(side) + "\n").repeat(side)) }
+
+pub fn site_of(map: Str) -> Site {
+  site.read(map) catch _ { panic("the sample is valid") }
+}
+
+// An old weira on every square of forest.
+pub fn closed_forest(site: Site) -> List<Tree> {
+  site.map.squares()
+    .filter(square => site.ground(square) == :forest)
+    .map(square => tree(weira, square.column, square.row, 15.0, :surveyed_old))
 }
