@@ -1,0 +1,129 @@
+// A dry-stone wall around the forest. It runs along the sides of squares and takes up none of them,
+// so no tree is ever in its way.
+import random { Rng }
+import ./grid { Grid, Square, square_metres }
+import ./site { Site }
+
+// The side that two squares share.
+pub data Side { inside: Square, outside: Square }
+
+// Where a wall would go. Its sections and gates together surround the enclosed squares.
+pub type Line {
+  pub readonly encloses: Grid<Bool>,
+  pub readonly sections: List<Side>,
+  pub readonly gates: List<Side>,
+}
+
+// Surrounds the forest, and the pasture that's within `setback_m` of it.
+pub fn Line.around(site: Site, setback_m: Int) -> Line {
+  claim every side in result.sections { not bars_the_way(site, side.inside, side.outside) }
+
+  encloses = enclosure(site, setback_m)
+  sides = outline(encloses)
+  Line {
+    encloses,
+    sections: sides.filter(side => not needs_gate(site, side)),
+    gates: sides.filter(side => needs_gate(site, side)),
+  }
+}
+
+// Whether a wall between these squares would touch an entrance, or stop someone who's walking along
+// the paths and gathering places, or onto them from beyond the map.
+pub spec fn bars_the_way(site: Site, inside: Square, outside: Square) -> Bool {
+  site.ground(inside) is some(:entrance)
+    or site.ground(outside) is some(:entrance)
+    or (site.ground(inside) is some(:path | :gathering)
+      and site.ground(outside) is none | some(:path | :gathering))
+}
+
+fn needs_gate(site: Site, side: Side) -> Bool {
+  inside = site.map.at(side.inside)
+  outside = site.ground(side.outside) else return inside.is_public
+  inside is :entrance or outside is :entrance or (inside.is_public and outside.is_public)
+}
+
+// A clearing that's surrounded is enclosed too, and gets no wall of its own.
+fn enclosure(site: Site, setback_m: Int) -> Grid<Bool> {
+  wanted = site.map.map_squares(square => is_wanted(site, square, setback_m))
+  reached = site.map.reached_from_outside(square => not wanted.at(square))
+  site.map.map_squares(square => wanted.at(square) or not reached.at(square))
+}
+
+fn is_wanted(site: Site, square: Square, setback_m: Int) -> Bool {
+  ground = site.map.at(square)
+  if ground is :field { return false }
+  if ground.is_public and is_flanked(site, square) { return true }
+
+  var is_near_forest = false
+  site.map.each_near(square, setback_m / square_metres, near => {
+    if site.map.at(near) is :forest and square.metres_to(near) <= F64(setback_m) {
+      is_near_forest = true
+    }
+  })
+
+  is_near_forest
+}
+
+// Whether this public ground has forest on both sides of it, so that the wall should cross it.
+fn is_flanked(site: Site, square: Square) -> Bool {
+  (ends_in_forest(site, square, 1, 0) and ends_in_forest(site, square, -1, 0))
+    or (ends_in_forest(site, square, 0, 1) and ends_in_forest(site, square, 0, -1))
+}
+
+fn ends_in_forest(site: Site, from: Square, east: Int, south: Int) -> Bool {
+  var square = from
+  while site.ground(square) is some(ground) and ground.is_public {
+    square = square.moved(east, south)
+  }
+
+  site.ground(square) == :forest
+}
+
+fn outline(encloses: Grid<Bool>) -> List<Side> {
+  var sides = List<Side>()
+  for inside in encloses.squares() {
+    if not encloses.at(inside) { continue }
+    for outside in inside.neighbours() {
+      if not (encloses.has(outside) and encloses.at(outside)) {
+        sides.push(Side { inside, outside })
+      }
+    }
+  }
+
+  sides
+}
+
+// The share of the grazing that a whole wall stops. Some livestock still come in by the gates.
+const whole_wall_protection = 0.92
+
+// Which of a line's sections are standing.
+pub type Wall { pub readonly is_standing: List<Bool> }
+
+pub fn Wall.unbuilt(sections: Size) -> Wall { Wall { is_standing: List.filled(sections, false) } }
+
+pub fn Wall.missing(self) -> Size { @is_standing.count(is_standing => not is_standing) }
+
+pub fn Wall.build(edit self, sections: Size) {
+  require sections <= @missing()
+
+  var left = sections
+  for edit is_standing in @is_standing {
+    if left > 0 and not is_standing {
+      is_standing = true
+      left -= 1
+    }
+  }
+}
+
+pub fn Wall.crumble(edit self, life_years: Int, edit rng: Rng) {
+  for edit is_standing in @is_standing {
+    if rng.chance(1.0 / F64(life_years)) { is_standing = false }
+  }
+}
+
+// The share of the grazing that's stopped. Livestock find the breaches, so a wall does little until
+// it's nearly whole.
+pub fn Wall.protection(self) -> F64 {
+  if @is_standing.is_empty() { return 0.0 }
+  whole_wall_protection * (1.0 - F64(@missing()) / F64(@is_standing.size)).powi(8)
+}
