@@ -3,6 +3,7 @@ import ./grid { Square }
 import ./site { Site }
 import ./species { Species }
 import ./stand { Origin, SpeciesId, Tree }
+import ./study { Study }
 
 pub const species_header = "name,adult_m,max_m,crown_m,growth_cm,lifespan,seedlings,spread_m,light_need,drought_tolerance,palatability\n"
 
@@ -38,4 +39,52 @@ pub fn closed_forest(site: Site) -> List<Tree> {
   site.map.squares()
     .filter(square => site.ground(square) == :forest)
     .map(square => tree(weira, square.column, square.row, 15.0, :surveyed_old))
+}
+
+pub const site_txt = """
+  ....=.....
+  ....=.....
+  ..ffEfffxx
+  ..ff=f+fxx
+  ..fGGC+fxx
+  ..ffffffxx
+  ..ffffffxx
+  ..........
+  """
+
+pub const trees_csv = """
+  species,east_m,south_m,height_m,age
+  weira,12,12,15,200
+  weira,32,17,14,180
+  weira,37,32,16,220
+  bisana,12,32,12,40
+  bisana,22,27,3,
+  """
+
+pub const parish_json = `
+  {
+    "grazing_percent": 95,
+    "workdays_for": {"wall_metre": 0.5, "planting": 0.25, "watering": 0.5},
+    "offers": [
+      {"from_year": 1, "to_year": 20, "workdays": 30, "seedlings": {"weira": 4, "bisana": 2}},
+      {"from_year": 21, "to_year": 100, "workdays": 10}
+    ],
+    "plans": [
+      {"name": "plant", "planting": {"zone": "gaps", "species": ["weira"], "to_year": 3}},
+      {"name": "all", "wall": {"setback_m": 5}, "planting": {"zone": "edge", "watering_years": 2}}
+    ]
+  }
+  `
+
+pub fn files() -> Map<Text, Text> {
+  Map.of_pairs([
+    ("site.txt", site_txt),
+    ("species.csv", species_csv),
+    ("trees.csv", trees_csv),
+    ("parish.json", parish_json),
+  ])
+}
+
+pub fn small_study() -> Study {
+  study.read(name => files().get(name) else "") catch _ { panic("the sample is valid") }
 }
