@@ -1,0 +1,114 @@
+// How the volunteers spend a year's workdays: first on the wall, then on watering what they've
+// already planted, and last on planting more.
+import ./canopy
+import ./grid { Square, square_metres }
+import ./parish { Costs, Offer, Plan, Workdays, Year }
+import ./planting { is_well_placed, is_within_stock }
+import ./stand { Tree }
+import ./study { Study }
+import ./wall { Line }
+
+// A plan, marked out on the ground.
+pub type Layout { pub readonly plan: Plan, pub readonly line: Line?, planting_land: List<Square> }
+
+pub fn Layout.new(study: Study, plan: Plan) -> Layout {
+  line = plan.wall.map(walling => Line.around(study.site, walling.setback_m))
+  planting_land = plan.planting.map(wish => planting.land_in(wish.zone, study.site, line)) else []
+  Layout { plan, line, planting_land }
+}
+
+// There's no job for felling.
+pub data Work {
+  wall_sections: Size,
+  planted: List<Tree>,
+  // Positions in the stand, once the planted trees have been added at its end.
+  watered: List<Int>,
+  workdays: Workdays,
+}
+
+// What the jobs cost at the parish's rates, in hundredths of a workday.
+pub spec fn cost(costs: Costs, work: Work) -> Int {
+  work.wall_sections * square_metres * costs.wall_metre.units
+    + work.planted.size * costs.planting.units
+    + work.watered.size * costs.watering.units
+}
+
+pub spec fn keeps_the_rules(study: Study, offer: Offer, work: Work) -> Bool {
+  (every seedling in work.planted { is_well_placed(study.site, seedling) })
+    and is_within_stock(study, offer, work.planted)
+    and cost(study.parish.workdays_for, work) == work.workdays.units
+    and work.workdays <= offer.workdays
+}
+
+pub fn schedule(
+  study: Study,
+  layout: Layout,
+  year: Year,
+  offer: Offer,
+  trees: [Tree],
+  missing_sections: Size,
+) -> Work {
+  claim keeps_the_rules(study, offer, result)
+
+  costs = study.parish.workdays_for
+  var left: Workdays = offer.workdays
+
+  wanted_sections = if layout.plan.wall is some(walling) and year >= walling.from_year {
+    missing_sections
+  } else {
+    0
+  }
+
+  section_cost = costs.wall_metre * square_metres
+  wall_sections = min(wanted_sections, affordable(left, section_cost))
+  left -= section_cost * wall_sections
+
+  watering_years = layout.plan.planting?.watering_years else 0
+  var watered = thirsty(trees, watering_years)
+  watered.truncate(min(watered.size, affordable(left, costs.watering)))
+  left -= costs.watering * watered.size
+
+  // A plan that waters doesn't plant a seedling that it can't water this year.
+  seedling_cost = if watering_years > 0 { costs.planting + costs.watering } else { costs.planting }
+  planted: List<Tree> = if layout.plan.planting is some(wish)
+      and wish.from_year <= year <= wish.to_year {
+    planting.choose(
+      study,
+      wish,
+      layout.planting_land,
+      trees,
+      offer,
+      affordable(left, seedling_cost),
+    )
+  } else {
+    []
+  }
+
+  left -= seedling_cost * planted.size
+  if watering_years > 0 {
+    watered.append(List.filled_by(planted.size, at => trees.size + at))
+  }
+
+  Work { wall_sections, planted, watered, workdays: offer.workdays - left }
+}
+
+// The most jobs that fit in the workdays.
+fn affordable(workdays: Workdays, each_job: Workdays) -> Int {
+  require workdays >= 0, each_job > 0
+  claim result >= 0
+  claim result * each_job.units <= workdays.units < (result + 1) * each_job.units
+
+  workdays.units / each_job.units
+}
+
+// The planted seedlings that are due for watering, youngest first. They're planted at the age of 1.
+fn thirsty(trees: [Tree], watering_years: Int) -> List<Int> {
+  var due = List<Int>()
+  for at, tree in reverse trees {
+    if tree.origin is :planted and tree.age <= watering_years and canopy.is_seedling(tree) {
+      due.push(at)
+    }
+  }
+
+  due
+}
