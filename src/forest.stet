@@ -1,0 +1,98 @@
+// One possible future of the forest under one plan, stepped a year at a time.
+import random { Rng }
+import ./grid { Grid }
+import ./nature { Conditions }
+import ./parish { Year }
+import ./stand { Account, Stand, balance, census }
+import ./study { Study }
+import ./wall { Wall }
+import ./work { Layout, Work, keeps_the_rules }
+
+pub type RunNumber = u32 where it >= 1, "must be at least 1"
+
+// Names one run of luck. The same one always gives the same future.
+pub data Luck { seed: Int, run: RunNumber }
+
+pub type Forest {
+  pub readonly stand: Stand,
+  pub readonly wall: Wall,
+  // The weather has a generator to itself, so that every plan meets the same dry years.
+  weather: Rng,
+  chance: Rng,
+}
+
+pub data Record { year: Year, is_dry: Bool, work: Work, accounts: List<Account> }
+
+// The forest on the day of the survey.
+pub fn Forest.new(study: Study, layout: Layout, luck: Luck) -> Forest {
+  claim identical(result.stand.trees, study.survey)
+
+  Forest {
+    stand: Stand.new(study.species.size, study.survey),
+    wall: Wall.unbuilt(layout.line?.sections.size else 0),
+    weather: random.stream(luck.seed, 2 * Int(luck.run)),
+    chance: random.stream(luck.seed, 2 * Int(luck.run) + 1),
+  }
+}
+
+pub fn Forest.step(edit self, study: Study, layout: Layout, year: Year) -> Record {
+  claim keeps_the_rules(study, study.parish.offer_in(year), result.work)
+  claim result.accounts.size == @stand.accounts.size == old @stand.accounts.size
+  claim every species in 0..result.accounts.size {
+    result.accounts[species].opening == census(old @stand.trees, species)
+      and result.accounts[species].planted == census(result.work.planted, species)
+      and balance(result.accounts[species]) == census(@stand.trees, species)
+  }
+
+  @stand.open_year()
+  @wall.crumble(study.parish.wall_life_years, edit @chance)
+
+  offer = study.parish.offer_in(year)
+  jobs = work.schedule(study, layout, year, offer, @stand.trees, @wall.missing())
+  @carry_out(jobs)
+
+  conditions = Conditions {
+    is_dry_year: @weather.chance(study.parish.dry_year_percent / 100.0),
+    grazing: grazing(study, layout, @wall),
+    watered: Set.of(jobs.watered),
+  }
+
+  nature.pass_year(edit @stand, study.site, study.species, conditions, edit @chance)
+
+  Record { year, is_dry: conditions.is_dry_year, work: jobs, accounts: @stand.accounts }
+}
+
+fn Forest.carry_out(edit self, jobs: Work) {
+  // Every living tree is still there, just as it was.
+  claim identical(@stand.trees, old @stand.trees + jobs.planted)
+
+  @wall.build(jobs.wall_sections)
+  @stand.plant(jobs.planted)
+}
+
+fn grazing(study: Study, layout: Layout, wall: Wall) -> Grid<F64> {
+  outside = study.parish.grazing_percent / 100.0
+  inside = outside * (1.0 - wall.protection())
+  study.site.map.map_squares(square => {
+    if layout.line?.encloses.at(square) == true { inside } else { outside }
+  })
+}
+
+// Grows the forest from the survey to the end of `years`, and passes on each year as it ends.
+pub fn grow(
+  study: Study,
+  layout: Layout,
+  luck: Luck,
+  years: Int,
+  note: fn(Forest, Record),
+) -> Forest {
+  require 0 <= years <= parish.last_year
+
+  var forest = Forest.new(study, layout, luck)
+  for year in 1..=years {
+    record = forest.step(study, layout, year)
+    note(forest, record)
+  }
+
+  forest
+}

@@ -1,0 +1,88 @@
+import ./parish { Offer, Plan, Planting, Walling, Workdays, Zone }
+import ./samples { small_study, weira }
+
+fn records(sample: Study, plan: Plan, luck: Luck) -> List<Record> {
+  var all = List<Record>()
+  _ = grow(sample, Layout.new(sample, plan), luck, 100, (_, record) => all.push(record))
+  all
+}
+
+type Few = Int where 0 <= it <= 12
+type Days = Int where 0 <= it <= 60
+
+// This counts for itself, from the trees before and after each year.
+test "any plan keeps the parish's rules for a century" (
+  seed: Int,
+  setback_m: Few?,
+  zone: Zone,
+  watering_years: Few,
+  workdays: Days,
+  weiras: Few,
+) {
+  set_time_limit(120s)
+  var sample = small_study()
+  var offer = Offer { from_year: 3, to_year: 60, workdays: Workdays(workdays) }
+  offer.seedlings["weira"] = weiras
+  sample.parish.offers = [offer]
+  plan = Plan {
+    name: "any",
+    wall: setback_m.map(metres => Walling { setback_m: metres }),
+    planting: Planting { zone, watering_years },
+  }
+
+  var before = sample.survey
+  _ = grow(sample, Layout.new(sample, plan), Luck { seed, run: 1 }, 100, (forest, record) => {
+    trees = forest.stand.trees
+    for species, account in record.accounts {
+      expect account.opening == before.count(tree => tree.species == species)
+      expect account.closing() == trees.count(tree => tree.species == species)
+      expect account.seeded == trees.count(tree => tree.species == species and tree.age == 0)
+      expect account.planted <= if species == weira and 3 <= record.year <= 60 { weiras } else { 0 }
+    }
+
+    quarter_days =
+      10 * record.work.wall_sections + 2 * record.work.watered.size + record.work.planted.size
+    expect quarter_days <= if 3 <= record.year <= 60 { 4 * workdays } else { 0 }
+    for tree in trees {
+      if tree.origin is :planted | :seeded {
+        expect samples.site_txt.lines()[tree.square.row][tree.square.column] is 'f' | '.'
+      }
+    }
+
+    before = trees
+  })
+}
+
+test "the same luck gives the same future, and other luck gives another" {
+  sample = small_study()
+  plan = sample.parish.plans[2]
+  first = records(sample, plan, Luck { seed: 1, run: 1 })
+  expect first == records(sample, plan, Luck { seed: 1, run: 1 })
+  expect first != records(sample, plan, each(Luck { seed: 2, run: 1 }, Luck { seed: 1, run: 2 }))
+}
+
+test "every plan meets the same dry years" {
+  sample = small_study()
+  weathers = sample.parish.plans.map(plan => {
+    records(sample, plan, Luck { seed: 1, run: 1 }).map(record => record.is_dry)
+  })
+
+  expect weathers[0] == weathers[1] == weathers[2]
+  expect 10 < weathers[0].count(is_dry => is_dry) < 30
+}
+
+test "a wall lessens the grazing inside it, once it's built" {
+  sample = small_study()
+  layout = Layout.new(sample, sample.parish.plans[2])
+  (inside, outside) = (grid.Square { column: 3, row: 5 }, grid.Square { column: 0, row: 0 })
+  grazing_after = [0, 10].map(years => {
+    grazing(
+      sample,
+      layout,
+      grow(sample, layout, Luck { seed: 1, run: 1 }, years, (_, _) => {}).wall,
+    )
+  })
+
+  expect grazing_after[0].at(inside) == 0.95
+  expect grazing_after[1].at(inside) < 0.1 and grazing_after[1].at(outside) == 0.95
+}
