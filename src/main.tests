@@ -1,0 +1,77 @@
+// These tests run the real main on a simulated machine, with the small sample in the folder "p".
+import server/scenarios { CommandResult, run_command, write_file }
+import ./samples
+
+fn with_sample(scene: fn()) {
+  scenarios.run(main, autostart: false, files: [("p/site.txt", "")], () => {
+    for name, text in samples.files() { write_file("p/{name}", text) }
+    scene()
+  })
+}
+
+fn printed_rows(arguments: Str) -> List<List<Text>> {
+  outcome = run_command(arguments)
+  expect outcome.exit_code == 0 and outcome.stderr == ""
+  outcome.stdout.lines().map(line => line.split(',').map(cell => Text(cell)))
+}
+
+fn number(cell: Str) -> Int { cell.to_int() else panic("{cell} isn't a number") }
+
+test "the printed ledger adds up, from the survey to year 100" with scenarios {
+  with_sample(() => {
+    rows = printed_rows("ledger p all")
+    expect rows.size == 201
+    expect rows[0].join(",")
+      == "year,species,start,seeded,planted,died_grazing,died_drought,"
+        + "died_shade,died_crushing,died_wind,died_age,end"
+
+    var living = [3, 2]
+    for at, row in rows[1..] {
+      expect number(row[0]) == at / 2 + 1 and row[1] == ["weira", "bisana"][at % 2]
+      expect number(row[2]) == living[at % 2]
+      living[at % 2] += row[3..5].sum(cell => number(cell)) - row[5..11].sum(cell => number(cell))
+      expect number(row[11]) == living[at % 2]
+    }
+  })
+}
+
+test "the work diary shows each year's jobs beside the offer" with scenarios {
+  with_sample(() => {
+    rows = printed_rows("work p all")
+    expect rows.size == 101
+    expect rows[0].join(",")
+      == "year,weather,wall_built_m,wall_missing_m,watered,planted,workdays,workdays_offered"
+    expect rows[1][2..].join(",") == "60,85,0,0,30.00,30.00"
+    expect printed_rows("work p plant")[1][2..].join(",") == "0,0,0,4,1.00,30.00"
+  })
+}
+
+test "the seed and the run choose the future" with scenarios {
+  with_sample(() => {
+    usual = printed_rows("ledger p all")
+    expect printed_rows("ledger p all --seed 1 --run 1") == usual
+    expect printed_rows("ledger p all --seed 2") != usual
+    expect printed_rows("ledger p all --run 2") != usual
+  })
+}
+
+test "a mistake exits with 1, and a bad option or a missing file with 2" with scenarios {
+  with_sample(() => {
+    expect run_command("ledger p fence") == CommandResult {
+      exit_code: 1,
+      stderr: "church-forest: there's no plan called \"fence\". The plans are no-action, plant, all\n",
+    }
+
+    expect run_command("ledger p all --run 0").exit_code == 2
+    expect run_command("ledger q all") == CommandResult {
+      exit_code: 2,
+      stderr: "church-forest: \"q/site.txt\": no such file or folder\n",
+    }
+
+    write_file("p/trees.csv", "species,east_m,south_m,height_m\nweira,1,1,900")
+    expect run_command("ledger p all") == CommandResult {
+      exit_code: 1,
+      stderr: "church-forest: trees.csv: line 2: height_m: must be above 0 and at most 150 metres\n",
+    }
+  })
+}
