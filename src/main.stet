@@ -5,7 +5,9 @@ import system
 import ./books
 import ./forest { Luck, RunNumber }
 import ./mistake { Mistake }
+import ./outcome
 import ./study { Study }
+import ./summary
 import ./work { Layout }
 
 // Grows a church forest for a century, and compares plans for renewing it. FOLDER holds site.txt,
@@ -16,14 +18,20 @@ data Options {
 }
 
 type Command =
+  | compare(folder: cli.File, ManyRuns)  // rank the plans, and name species with no successors
   | ledger(folder: cli.File, plan: Text, OneRun)  // print each year's tree counts, as CSV
-  | work(folder: cli.File, plan: Text, OneRun)    // print each year's work, as CSV
+  | work(folder: cli.File, plan: Text, OneRun)  // print each year's work, as CSV
+
+data ManyRuns {
+  runs: RunNumber = 20,  // how many futures to grow for each plan
+}
 
 data OneRun {
   run: RunNumber = 1,  // which of the seed's runs to follow
 }
 
 Options is cli.Cli { command as "COMMAND" }
+ManyRuns is cli.Cli
 OneRun is cli.Cli
 
 fn read_study(folder: cli.File) -> Study {
@@ -43,6 +51,10 @@ fn layout_named(inputs: Study, name: Str) -> Layout {
 fn answer(options: Options) -> Text {
   seed = options.seed
   match options.command {
+    :compare(folder, many) => {
+      inputs = read_study(folder)
+      summary.for_terminal(inputs, outcome.compare(inputs, seed, many.runs))
+    }
     :ledger(folder, plan, choice) => {
       inputs = read_study(folder)
       books.ledger(inputs, layout_named(inputs, plan), Luck { seed, run: choice.run })

@@ -75,3 +75,16 @@ test "a mistake exits with 1, and a bad option or a missing file with 2" with sc
     }
   })
 }
+
+test "compare ranks the plans, and names a species that has no successors" with scenarios {
+  with_sample(() => {
+    write_file("p/species.csv", samples.species_csv.replace("300,3,", "300,0,"))
+    lines =
+      run_command("compare p --runs 4").stdout.lines().map(line => line.words().list().join(" "))
+    expect lines[0].starts_with("The survey has 4 old trees")
+    expect lines[4].starts_with("all ") and lines[5].starts_with("no-action ")
+    expect lines[9] == "Species Old trees all no-action plant"
+    expect lines[10].starts_with("weira 3 ") and lines[10].ends_with(" 0.0 0.0")
+    expect lines[14] == "all none" and lines[15].starts_with("no-action weira (4 of 4)")
+  })
+}

@@ -1,0 +1,112 @@
+// Judges each plan, over many runs of luck, by whether young trees replace the old canopy.
+import parallel
+import ./canopy
+import ./forest { Luck, RunNumber }
+import ./grid { square_metres }
+import ./parish { last_year }
+import ./species { Species }
+import ./stand { SpeciesId, Tree }
+import ./study { Study }
+import ./work { Layout }
+
+// How one run ended.
+pub data Run {
+  luck: Luck,
+  successors: List<Int>,  // for each species
+  // The share of the old trees for which there's a successor of the same species. A glut of one
+  // species can't hide the loss of another.
+  replaced: F64,
+  canopy_ha: F64,
+  planted: Int,
+  workdays: F64,
+}
+
+pub data Outcome { layout: Layout, runs: List<Run> }
+
+// A species, and the number of runs in which it had no successor.
+pub data Loss { species: SpeciesId, runs: Int }
+
+// The plan that replaces most of the old trees comes first, or in a tie, the one with less work.
+pub fn compare(study: Study, seed: Int, runs: RunNumber) -> List<Outcome> {
+  study.parish.plans
+    .map(plan => {
+      layout = Layout.new(study, plan)
+      Outcome {
+        layout,
+        runs: parallel.filled_by(runs, at => run(study, layout, Luck { seed, run: u32(at + 1) })),
+      }
+    })
+    .sorted_by(outcome => (-outcome.mean(run => run.replaced), outcome.mean(run => run.workdays)))
+}
+
+fn run(study: Study, layout: Layout, luck: Luck) -> Run {
+  var planted = 0, workdays = 0.0
+  grown = forest.grow(study, layout, luck, last_year, (_, record) => {
+    planted += record.work.planted.size
+    workdays += F64(record.work.workdays)
+  })
+
+  successors = count_successors(study.species, grown.stand.trees)
+  Run {
+    luck,
+    successors,
+    replaced: replaced_share(count_old(study), successors),
+    canopy_ha: canopy_hectares(study, grown.stand.trees),
+    planted,
+    workdays,
+  }
+}
+
+pub fn is_successor(species: Species, tree: Tree) -> Bool {
+  tree.origin is not :surveyed_old and species.is_adult_at(tree.height_m)
+}
+
+fn count_successors(all_species: [Species], trees: [Tree]) -> List<Int> {
+  List.filled_by(all_species.size, id => {
+    trees.count(tree => tree.species == id and is_successor(all_species[id], tree))
+  })
+}
+
+// How many adults of each species the survey found.
+pub fn count_old(study: Study) -> List<Int> {
+  List.filled_by(study.species.size, id => {
+    study.survey.count(tree => tree.species == id and tree.origin is :surveyed_old)
+  })
+}
+
+fn replaced_share(old_trees: [Int], successors: [Int]) -> F64 {
+  var replaced = 0
+  for id, count in old_trees { replaced += min(count, successors[id]) }
+  F64(replaced) / F64(old_trees.sum())
+}
+
+// The ground that's under the crowns of adult trees.
+pub fn canopy_hectares(study: Study, trees: [Tree]) -> F64 {
+  covered = canopy.cover(study.site, study.species, trees, tree => {
+    study.species[tree.species].is_adult_at(tree.height_m)
+  })
+
+  covered.squares().sum(square => covered.at(square)) * F64(square_metres * square_metres)
+    / 10_000.0
+}
+
+pub fn Outcome.mean(self, measure: fn(Run) -> F64) -> F64 { @runs.sum(measure) / F64(@runs.size) }
+
+// The runs from worst to best.
+pub fn Outcome.ranked_runs(self) -> List<Run> { @runs.sorted_by(run => run.replaced) }
+
+// The surveyed species that were left without a successor in any run, the surest losses first.
+pub fn Outcome.losses(self, study: Study) -> List<Loss> {
+  claim every id in 0..study.species.size {
+    result.any(loss => loss.species == id)
+      == (study.survey.any(tree => tree.species == id)
+        and @runs.any(run => run.successors[id] == 0))
+  }
+
+  List
+    .filled_by(study.species.size, species => {
+      Loss { species, runs: @runs.count(run => run.successors[species] == 0) }
+    })
+    .filter(loss => loss.runs > 0 and study.survey.any(tree => tree.species == loss.species))
+    .sorted_by(loss => -loss.runs)
+}

@@ -1,0 +1,52 @@
+import ./samples { bisana, small_study, tree, two_species, weira }
+
+test "a successor is an adult that wasn't one at the survey" {
+  trees = [
+    tree(weira, 0, 0, 19.0, :surveyed_old),
+    tree(weira, 0, 0, 7.9, :planted),
+    tree(bisana, 0, 0, 8.0, :surveyed_young),
+    tree(bisana, 0, 0, 9.0, :planted),
+    tree(bisana, 0, 0, 9.0, :seeded),
+  ]
+  expect count_successors(two_species(), trees) == [0, 3]
+}
+
+test "a glut of one species doesn't replace another" {
+  expect count_old(small_study()) == [3, 1]
+  expect replaced_share([3, 1], [0, 500]) == 0.25
+  expect replaced_share([3, 1, 0], [2, 1, 9]) == 0.75
+}
+
+test "only adults count as canopy" {
+  trees = [tree(weira, 4, 4, 20.0), tree(weira, 8, 1, 7.0)]
+  expect canopy_hectares(small_study(), trees).to_fixed(4) == "0.0113"
+}
+
+test "a surveyed species is named if any run leaves it without a successor" {
+  var sample = small_study()
+  sample.species.push(Species { ..sample.species[0], name: "never seen" })
+  var outcome = copy compare(sample, 1, 3)[0]
+  for edit run in outcome.runs { run.successors = [2, 0, 0] }
+  expect outcome.losses(sample) == [Loss { species: bisana, runs: 3 }]
+
+  outcome.runs[1].successors[weira] = 0
+  expect outcome.losses(sample)
+    == [Loss { species: bisana, runs: 3 }, Loss { species: weira, runs: 1 }]
+}
+
+test "under heavy grazing, a wall is best, and planting without one is wasted work" {
+  outcomes = compare(small_study(), 1, 10)
+  expect outcomes.map(outcome => outcome.layout.plan.name) == ["all", "no-action", "plant"]
+  expect outcomes[1].mean(run => run.replaced) == outcomes[2].mean(run => run.replaced)
+  expect outcomes[0].losses(small_study()).is_empty()
+  expect outcomes[1].losses(small_study())[0].species == weira
+}
+
+test "a species that neither seeds nor is planted is lost in every run" {
+  var sample = small_study()
+  sample.species[weira].seedlings = 0.0
+  sample.parish.offers = []
+  for outcome in compare(sample, 1, 4) {
+    expect outcome.losses(sample)[0] == Loss { species: weira, runs: 4 }
+  }
+}

@@ -1,0 +1,82 @@
+// The comparison of the plans, in words and tables.
+import printf
+import unicode { Align }
+import ./outcome { Loss, Outcome }
+import ./study { Study }
+
+// Rows of cells, of which the first is the header.
+pub type Table = List<List<Text>>
+
+pub fn introduction(study: Study, outcomes: [Outcome]) -> Text {
+  old_trees = outcome.count_old(study).sum().with_noun("old tree", "old trees")
+  canopy_ha = outcome.canopy_hectares(study, study.survey).to_fixed(2)
+  runs = outcomes[0].runs.size.with_noun("run", "runs")
+  "The survey has {old_trees}, with {canopy_ha} ha of canopy.\n"
+    + "These are the averages of {runs} of each plan at year 100, with the best plan first."
+}
+
+pub fn plans_table(outcomes: [Outcome]) -> Table {
+  var rows: Table = [
+    ["Plan", "Old trees replaced", "Worst to best", "Canopy ha", "Planted", "Workdays"],
+  ]
+  for result in outcomes {
+    ranked = result.ranked_runs()
+    rows.push([
+      result.layout.plan.name,
+      percent(result.mean(run => run.replaced)),
+      "{percent(ranked[0].replaced)} to {percent(ranked[ranked.size - 1].replaced)}",
+      result.mean(run => run.canopy_ha).to_fixed(2),
+      result.mean(run => F64(run.planted)).to_fixed(0),
+      result.mean(run => run.workdays).to_fixed(0),
+    ])
+  }
+
+  rows
+}
+
+pub const successors_caption = "Successors: trees that have grown into adults since the survey"
+
+pub fn successors_table(study: Study, outcomes: [Outcome]) -> Table {
+  var rows: Table = [["Species", "Old trees"]]
+  for result in outcomes { rows[0].push(result.layout.plan.name) }
+  for id, old_trees in outcome.count_old(study) {
+    var row: List<Text> = [study.species[id].name, "{old_trees}"]
+    for result in outcomes {
+      row.push(result.mean(run => F64(run.successors[id])).to_fixed(1))
+    }
+
+    rows.push(row)
+  }
+
+  rows
+}
+
+// Names the species that a plan leaves without successors, and says how often.
+pub fn losses(study: Study, result: Outcome) -> Text {
+  named = result.losses(study).map(loss => {
+    "{study.species[loss.species].name} ({loss.runs} of {result.runs.size})"
+  })
+
+  if named.is_empty() { "none" } else { named.join(", ") }
+}
+
+pub fn for_terminal(study: Study, outcomes: [Outcome]) -> Text {
+  var text = "{introduction(study, outcomes)}\n\n{aligned(plans_table(outcomes))}\n"
+  text.add("{successors_caption}\n{aligned(successors_table(study, outcomes))}\n")
+  text.add("Species with no successors, and in how many runs\n")
+  rows: Table = outcomes.map(result => [result.layout.plan.name, losses(study, result)])
+  text.add(unicode.format_table(printable(rows), [:left, :left]))
+  text
+}
+
+pub fn percent(share: F64) -> Text { "{(share * 100.0).to_fixed(0)}%" }
+
+fn aligned(rows: Table) -> Text {
+  alignments = List.filled_by(rows[0].size, at => if at == 0 { Align.left } else { Align.right })
+  unicode.format_table(printable(rows), alignments)
+}
+
+// Names come from the parish's files, so they mustn't be able to control the terminal.
+fn printable(rows: Table) -> Table {
+  rows.map(row => row.map(cell => printf.replace_control_chars(cell)))
+}
