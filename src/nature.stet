@@ -61,10 +61,13 @@ fn fate(species: Species, tree: Tree, around: Surroundings, edit rng: Rng) -> Fa
   :grows_to(species.grown(tree.height_m, around.light))
 }
 
-// Livestock come in from the pasture, so they graze the heart of the forest less.
+// Livestock come in from the pasture, so they graze the heart of the forest less. They trample even
+// the seedlings that they won't eat, and do so most in the open.
 fn grazing_risk(species: Species, tree: Tree, around: Surroundings) -> F64 {
   if not is_seedling(tree) { return 0.0 }
-  around.grazing * species.palatability / 100.0 * (0.6 + 0.4 * around.exposure)
+  eaten = species.palatability / 100.0 * (0.6 + 0.4 * around.exposure)
+  trampled = 0.4 + 0.6 * around.exposure
+  around.grazing * max(eaten, trampled)
 }
 
 // A tree that's past the browse line has roots deep enough to last the dry season.

@@ -43,11 +43,16 @@ test "shade that a tolerant seedling can bear kills a light-demanding one" {
   expect shade_risk(two_species()[bisana], tree(bisana, 0, 0, 0.5), shade) > 0.3
 }
 
-test "livestock kill seedlings at the given rate, by how much they like them" {
+test "in the open, livestock kill seedlings of any species at the given rate" {
   trees = List.filled(2000, tree(weira, 0, 0, 0.5)) + List.filled(2000, tree(bisana, 0, 0, 0.5))
-  accounts = after_years(1, forest_site(1), trees, grazing: 0.5).accounts
-  expect 830 < accounts[weira].died_of(:grazing) < 970
-  expect 70 < accounts[bisana].died_of(:grazing) < 130
+  for account in after_years(1, forest_site(1), trees, grazing: 0.5).accounts {
+    expect 930 < account.died_of(:grazing) < 1070
+  }
+}
+
+test "inside the forest, livestock kill more of the seedlings that they like" {
+  risks = two_species().map(species => grazing_risk(species, tree(weira, 0, 0, 0.5), mild))
+  expect risks.map(risk => risk.to_fixed(3)) == ["0.270", "0.200"]
 }
 
 test "only adults bear seed" {
