@@ -5,7 +5,7 @@ import ./nature { Conditions }
 import ./parish { Year }
 import ./stand { Account, Stand, balance, census }
 import ./study { Study }
-import ./wall { Wall }
+import ./wall { Side, Wall }
 import ./work { Layout, Work, keeps_the_rules }
 
 pub type RunNumber = u32 where it >= 1, "must be at least 1"
@@ -68,6 +68,16 @@ fn Forest.carry_out(edit self, jobs: Work) {
 
   @wall.build(jobs.wall_sections)
   @stand.plant(jobs.planted)
+}
+
+pub fn Forest.standing_sections(self, layout: Layout) -> List<Side> {
+  line = layout.line else return []
+  var standing = List<Side>()
+  for at, side in line.sections {
+    if @wall.is_standing[at] { standing.push(side) }
+  }
+
+  standing
 }
 
 fn grazing(study: Study, layout: Layout, wall: Wall) -> Grid<F64> {

@@ -6,8 +6,10 @@ import ./books
 import ./forest { Luck, RunNumber }
 import ./mistake { Mistake }
 import ./outcome
+import ./parish { last_year }
 import ./study { Study }
 import ./summary
+import ./text_map
 import ./work { Layout }
 
 // Grows a church forest for a century, and compares plans for renewing it. FOLDER holds site.txt,
@@ -19,6 +21,7 @@ data Options {
 
 type Command =
   | compare(folder: cli.File, ManyRuns)  // rank the plans, and name species with no successors
+  | map(folder: cli.File, plan: Text, MapOptions)  // draw the canopy in some year
   | ledger(folder: cli.File, plan: Text, OneRun)  // print each year's tree counts, as CSV
   | work(folder: cli.File, plan: Text, OneRun)  // print each year's work, as CSV
 
@@ -30,9 +33,17 @@ data OneRun {
   run: RunNumber = 1,  // which of the seed's runs to follow
 }
 
+data MapOptions {
+  year: MapYear = last_year,  // the year to draw, where 0 is the survey
+  run: RunNumber = 1,         // which of the seed's runs to follow
+}
+
+type MapYear = Int where 0 <= it <= last_year
+
 Options is cli.Cli { command as "COMMAND" }
 ManyRuns is cli.Cli
 OneRun is cli.Cli
+MapOptions is cli.Cli
 
 fn read_study(folder: cli.File) -> Study {
   study.read(name => io.read_text("{folder.path()}/{name}"))
@@ -54,6 +65,12 @@ fn answer(options: Options) -> Text {
     :compare(folder, many) => {
       inputs = read_study(folder)
       summary.for_terminal(inputs, outcome.compare(inputs, seed, many.runs))
+    }
+    :map(folder, plan, choice) => {
+      inputs = read_study(folder)
+      layout = layout_named(inputs, plan)
+      grown = forest.grow(inputs, layout, Luck { seed, run: choice.run }, choice.year, (_, _) => {})
+      text_map.draw(inputs, layout, grown)
     }
     :ledger(folder, plan, choice) => {
       inputs = read_study(folder)

@@ -88,3 +88,13 @@ test "compare ranks the plans, and names a species that has no successors" with 
     expect lines[14] == "all none" and lines[15].starts_with("no-action weira (4 of 4)")
   })
 }
+
+test "map draws the year that's asked for" with scenarios {
+  with_sample(() => {
+    today = run_command("map p all --year 0").stdout.cut_text("O old canopy").0
+    expect today.contains("O") and not today.contains("N") and not today.contains("#")
+    future = run_command("map p all").stdout.cut_text("O old canopy").0
+    expect future.contains("N") and future.contains("#")
+    expect run_command("map p all --year 101").exit_code == 2
+  })
+}
