@@ -7,6 +7,7 @@ import ./forest { Luck, RunNumber }
 import ./mistake { Mistake }
 import ./outcome
 import ./parish { last_year }
+import ./report
 import ./study { Study }
 import ./summary
 import ./text_map
@@ -21,6 +22,7 @@ data Options {
 
 type Command =
   | compare(folder: cli.File, ManyRuns)  // rank the plans, and name species with no successors
+  | report(folder: cli.File, ManyRuns)  // print the same as a web page, with maps
   | map(folder: cli.File, plan: Text, MapOptions)  // draw the canopy in some year
   | ledger(folder: cli.File, plan: Text, OneRun)  // print each year's tree counts, as CSV
   | work(folder: cli.File, plan: Text, OneRun)  // print each year's work, as CSV
@@ -65,6 +67,10 @@ fn answer(options: Options) -> Text {
     :compare(folder, many) => {
       inputs = read_study(folder)
       summary.for_terminal(inputs, outcome.compare(inputs, seed, many.runs))
+    }
+    :report(folder, many) => {
+      inputs = read_study(folder)
+      report.page(inputs, outcome.compare(inputs, seed, many.runs)).into_text()
     }
     :map(folder, plan, choice) => {
       inputs = read_study(folder)

@@ -98,3 +98,14 @@ test "map draws the year that's asked for" with scenarios {
     expect run_command("map p all --year 101").exit_code == 2
   })
 }
+
+test "the report maps today and three future years of each plan, and escapes names" with scenarios {
+  with_sample(() => {
+    write_file("p/parish.json", samples.parish_json.replace(`"all"`, `"<all>"`))
+    page = run_command("report p --runs 3").stdout
+    expect page.count("<figure>") == 10 and page.count("<figcaption>Year 100") == 3
+    expect page.contains("<h2>Plan: &lt;all&gt;</h2>") and not page.contains("<all>")
+    expect page.contains("Its wall is 145 m long.")
+    expect page.contains("in how many runs:</b> weira (")
+  })
+}
