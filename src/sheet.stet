@@ -11,6 +11,7 @@ pub fn each_record<T: csv.Csv + Owned>(
   options = csv.RecordOptions { allow_missing: optional_columns, trim_cells: true }
   {
     var reader = csv.named_reader(text, ',')
+    reader.rename_columns(name => name.trim().lower_ascii())
     while reader.next() {
       // Spreadsheets save a row that has been cleared as a line of commas.
       if reader.row.all(cell => cell.is_blank()) { continue }

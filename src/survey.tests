@@ -41,3 +41,8 @@ test "a survey needs known species and an old canopy" {
     message: "no tree has reached its species' adult_m, so there's no old canopy",
   }
 }
+
+test "a capital in a heading doesn't hide its column" {
+  text = "Species,East_m,South_m,Height_m,Age\nweira,1,1,10,200"
+  expect read(text, site.read("f"), two_species())[0].age == 200
+}
