@@ -86,3 +86,23 @@ test "a wall lessens the grazing inside it, once it's built" {
   expect grazing_after[0].at(inside) == 0.95
   expect grazing_after[1].at(inside) < 0.1 and grazing_after[1].at(outside) == 0.95
 }
+
+test "the water reaches the trees that were planted" {
+  var sample = small_study()
+  sample.parish.grazing_percent = 0.0
+  sample.parish.dry_year_percent = 100.0
+  for edit species in sample.species {
+    species.seedlings = 0.0
+    species.drought_tolerance = 0.0
+  }
+
+  lost_shares = [0, 20].map(watering_years => {
+    plan = Plan { name: "any", planting: Planting { zone: :gaps, watering_years } }
+    accounts =
+      records(sample, plan, Luck { seed: 1, run: 1 })[..5].flat_map(record => record.accounts)
+    F64(accounts.sum(account => account.died_of(:drought)))
+      / F64(accounts.sum(account => account.planted))
+  })
+
+  expect lost_shares[0] > 0.8 and lost_shares[1] < 0.5
+}

@@ -105,13 +105,11 @@ pub fn Wall.missing(self) -> Size { @is_standing.count(is_standing => not is_sta
 
 pub fn Wall.build(edit self, sections: Size) {
   require sections <= @missing()
+  claim @missing() == old @missing() - sections
 
-  var left = sections
-  for edit is_standing in @is_standing {
-    if left > 0 and not is_standing {
-      is_standing = true
-      left -= 1
-    }
+  for _ in 0..sections {
+    at = @is_standing.find(false) else panic("that many sections are missing")
+    @is_standing[at] = true
   }
 }
 

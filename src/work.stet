@@ -6,12 +6,16 @@ import ./parish { Costs, Offer, Plan, Workdays, Year }
 import ./planting { is_well_placed, is_within_stock }
 import ./stand { Tree }
 import ./study { Study }
-import ./wall { Line }
+import ./wall { Line, bars_the_way }
 
 // A plan, marked out on the ground.
 pub type Layout { pub readonly plan: Plan, pub readonly line: Line?, planting_land: List<Square> }
 
 pub fn Layout.new(study: Study, plan: Plan) -> Layout {
+  claim if result.line is some(marked) {
+    every side in marked.sections { not bars_the_way(study.site, side.inside, side.outside) }
+  }
+
   line = plan.wall.map(walling => Line.around(study.site, walling.setback_m))
   planting_land = plan.planting.map(wish => planting.land_in(wish.zone, study.site, line)) else []
   Layout { plan, line, planting_land }
