@@ -1,0 +1,56 @@
+#!/bin/sh
+# Runs each command of the built program on the example, and on a forest of 25 hectares.
+set -eu
+example="$(dirname "$0")/../example"
+
+"$PROGRAM" compare "$example" > comparison
+"$PROGRAM" compare "$example" | cmp - comparison
+grep -q '^no-action  *Warka (' comparison
+sed -n 5p comparison | grep -q '^wide-wall '
+
+"$PROGRAM" report "$example" --runs 2 > report.html
+test "$(grep -c '<figure>' report.html)" = 19
+"$PROGRAM" map "$example" wall --year 50 | grep -q '#.*N.*#'
+
+# Each row of a ledger adds up, and starts where its species' last row ended.
+check_ledger() {
+  "$PROGRAM" ledger "$1" "$2" | awk -F, '
+    NR == 1 { next }
+    $3 + $4 + $5 - $6 - $7 - $8 - $9 - $10 - $11 != $12 { wrong = 1 }
+    $1 > 1 && $3 != ended[$2] { wrong = 1 }
+    { ended[$2] = $12 }
+    END { exit wrong || NR != 801 }'
+}
+
+# The workdays are what the jobs cost at the example's rates, and are within the offer.
+check_work() {
+  "$PROGRAM" work "$1" "$2" | awk -F, '
+    NR == 1 { next }
+    sprintf("%.2f", $3 * 0.8 + $5 * 0.75 + $6 * 0.2) != $7 || $7 > $8 { wrong = 1 }
+    END { exit wrong || NR != 101 }'
+}
+
+for plan in no-action plant wall wall-plant wall-plant-water wide-wall; do
+  check_ledger "$example" "$plan"
+  check_work "$example" "$plan"
+done
+
+mkdir large
+cp "$example/species.csv" "$example/parish.json" large
+awk 'BEGIN {
+  for (row = 0; row < 110; row++) {
+    for (column = 0; column < 110; column++) {
+      printf "%s", (row < 5 || row >= 105 || column < 5 || column >= 105) ? "." : "f"
+    }
+    print ""
+  }
+}' > large/site.txt
+awk 'BEGIN {
+  split("Weira,Tid,Zigba,Birbira,Bisana", names, ",")
+  print "species,east_m,south_m,height_m"
+  for (n = 0; n < 3969; n++) print names[n % 5 + 1] "," 26 + n % 63 * 8 "," 26 + int(n / 63) * 8 ",15"
+}' > large/trees.csv
+
+"$PROGRAM" compare large --runs 2 | grep -q '^The survey has 3,969 old trees'
+check_ledger large wide-wall
+check_work large wide-wall
