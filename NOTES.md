@@ -15,3 +15,23 @@
 5. No year's planting uses more seedlings of a species than the parish offered for that year.
 6. No year's walling, watering and planting together use more workdays than the parish offered.
 7. A species that's left with no successors is named.
+
+## Other rules that a user would notice
+- Planting goes to the brightest, most sheltered squares first, one seedling to a square. It skips a
+  square with under 25% of daylight, a planted tree, or any tree of 2 m or more.
+- Each seedling planted is of the species with the fewest trees that aren't old, among those in stock.
+- A plan that waters plants only what it can water that year. When workdays are short, the youngest are
+  watered first, and watering stops once a tree reaches 2 m.
+- A wall runs along the sides of squares, in sections of 5 m, so a curved one is costed as a staircase.
+  Gates cost nothing. A path that ends at the forest's edge with no entrance gets no gate.
+- A whole wall stops 92% of the grazing inside it. One with a tenth missing stops under half of that.
+- Wild seedlings come up only on forest and pasture, at most four to a square. Surveyed trees may stand
+  on any ground.
+- The land beyond the map is taken to be treeless, and seed that falls there is lost.
+- Every plan meets the same dry years in the same run.
+- Plans that replace the same share of the old trees are ranked by fewer workdays.
+- The report maps each plan's middle run. The terminal map draws a wall on the squares just outside it.
+- A survey with no adult tree is refused, since there's no old canopy to replace.
+- Figures that no tree could have are refused as being in the wrong unit: heights and crowns over 150 m,
+  ages over 10,000, growth outside 1 to 1,000 cm, over 1,000 seedlings a year, a spread over 10 km, and
+  a job that costs over 1,000 workdays.

@@ -2,3 +2,99 @@
 
 Grows a small church forest tree by tree for a century, and compares walls, planting and watering by
 whether young trees replace the old canopy.
+
+Build it with `stet build`, and then try it on `example/`, an invented parish with invented figures:
+
+    tmp/main compare example                 # rank the plans, and name species with no successors
+    tmp/main report example > tmp/plans.html # the same as a web page, with maps of the future canopy
+    tmp/main map example wall --year 50      # one plan's canopy, in the terminal
+    tmp/main ledger example wall-plant       # each species' tree counts, year by year, as CSV
+    tmp/main work example wall-plant         # each year's work beside the offer, as CSV
+
+The comparison begins:
+
+    Plan              Old trees replaced  Worst to best  Canopy ha  Planted  Workdays
+    wide-wall                        93%     91% to 98%       2.04      699      3436
+    wall                             85%     79% to 92%       1.41        0      1474
+    wall-plant                       80%     73% to 87%       1.46      733      1635
+    wall-plant-water                 78%     73% to 82%       1.45      582      2821
+    plant                            36%     28% to 47%       0.78     1380      1823
+    no-action                        19%     12% to 30%       0.54        0         0
+
+An **old tree** was an adult at the survey. A **successor** wasn't, and is a living adult in year 100.
+An old tree is **replaced** only by a successor of its own species, one for one, so planting that
+crowds out another species can lower a plan's score. Doing nothing is always compared, as `no-action`.
+
+Chance matters, so `compare` and `report` average 20 runs of each plan (`--runs N`), and name every
+surveyed species that has no successor in any one of them. The other commands follow one run
+(`--run N`). The same `--seed N` gives the same results. The exit code is 1 for a mistake in a file or
+a plan's name, 2 for a bad option or a file that can't be read, and 3 if the output can't be written.
+
+## Describing your own forest
+Copy `example/`, and edit its four files.
+
+**site.txt** is a map with north at the top, and a character for each square of 5 m by 5 m:
+
+| | | | |
+|-|-|-|-|
+| `f` forest | `.` pasture | `x` field, never planted | `C` church |
+| `=` path | `E` entrance to the forest | `+` grave | `G` gathering place |
+
+Draw a path from each entrance to the edge of the map, joined side to side, so that a wall knows where
+to leave a gate. Draw an inner gate or a church door as path.
+
+**trees.csv** has a row for each tree: `species`, `east_m` and `south_m` from the map's north-west
+corner, `height_m`, and `age` if it's known. A missing age is estimated from the height.
+
+**species.csv** has a row for each species:
+
+| Column | Meaning |
+|-|-|
+| `name` | as it's spelled in the other files |
+| `adult_m` | the height at which it joins the canopy and bears seed, at least 2 |
+| `max_m`, `crown_m` | its full height, and its crown's width at that height |
+| `growth_cm` | a seedling's yearly growth in full light |
+| `lifespan` | the age by which about two thirds have died of old age |
+| `seedlings`, `spread_m` | how many sprout from one adult in a good year, and how far away on average |
+| `light_need` | the percentage of daylight below which it starts to die of shade |
+| `drought_tolerance`, `palatability` | from 0 to 100: how well it bears drought, and how much livestock like it |
+
+**parish.json** has the rest:
+
+| Field | Meaning |
+|-|-|
+| `grazing_percent` | how many seedlings in 100 livestock kill each year on open pasture |
+| `dry_year_percent` | how many years in 100 are dry (20 by default) |
+| `wall_life_years` | how long a stretch of wall stands, on average, before it needs rebuilding (40) |
+| `workdays_for` | the cost of a `wall_metre`, of `planting` a seedling, and of `watering` one for a year |
+| `offers` | the `workdays` and `seedlings` offered in *each* year, `from_year` to `to_year`. Periods can't overlap, and nothing is carried over |
+| `plans` | each has a `name`, and may have a `wall` and a `planting` |
+| `wall` | `setback_m` takes in the pasture within that distance of the forest (0), and `from_year` is when building starts (1) |
+| `planting` | `zone` is `gaps` for anywhere in the forest, or `edge` for its outer 15 m and any pasture inside the wall. Optional: `species` (all that are offered), `from_year` (1), `to_year` (100) and `watering_years` (0) |
+
+## What a year does
+Volunteers build or mend the wall, then water, then plant, while the workdays last. Taller crowns shade
+shorter ones. Seedlings under 2 m die of grazing, drought and shade, and larger trees of shade, wind and
+age. A falling adult crushes young trees and leaves a bright gap. Adults scatter seed. Grazing, drought
+and wind are all harsher where the canopy around is open, so the edge moves inward as a forest thins.
+
+The rates, in src/nature.stet, aren't fitted to field data. Use the results to compare plans, and not
+as a forecast.
+
+## What's proved, and what's tested
+Proved, for any map, offer and plan once they've been read:
+- Seedlings are planted only on forest or pasture, so never on a path, a grave or a gathering place, and
+  never in a square that shares a side with an entrance.
+- No section of a wall's line touches an entrance, runs between two squares of path or gathering place,
+  or closes one off at the edge of the map.
+- Carrying out a year's work leaves every living tree as it was. (The build also refuses any code but
+  nature's that would kill a tree.)
+- Each species' account for a year starts at the number of its living trees, and after adding those
+  seeded and planted and taking away the deaths, ends at the number then living.
+- A year's planting uses no more seedlings of a species than were offered for that year, and its
+  walling, watering and planting together cost no more workdays than were offered.
+- A surveyed species is on a plan's list of losses exactly when some run counted no successor for it.
+
+Only tested: reading the files; that an entrance's path reaches the edge of the map, so that it can be
+walked to past any wall; that volunteers do all the work that they can; growth, shade, deaths and seed
+fall; counting successors and ranking the plans; and all that's printed or drawn.
