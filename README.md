@@ -26,7 +26,7 @@ An old tree is **replaced** only by a successor of its own species, one for one,
 crowds out another species can lower a plan's score. Doing nothing is always compared, as `no-action`.
 
 Chance matters, so `compare` and `report` average 20 runs of each plan (`--runs N`), and name every
-surveyed species that has no successor in any one of them. The other commands follow one run
+surveyed species that has no successor in one or more of them. The other commands follow one run
 (`--run N`). The same `--seed N` gives the same results. The exit code is 1 for a mistake in a file or
 a plan's name, 2 for a bad option or a file that can't be read, and 3 if the output can't be written.
 
@@ -55,7 +55,7 @@ corner, `height_m`, and `age` if it's known. A missing age is estimated from the
 | `max_m`, `crown_m` | its full height, and its crown's width at that height |
 | `growth_cm` | a seedling's yearly growth in full light |
 | `lifespan` | the age by which about two thirds have died of old age |
-| `seedlings`, `spread_m` | how many sprout from one adult in a good year, and how far away on average |
+| `seedlings`, `spread_m` | how many sprout from one adult in a good year, given shelter, and how far away on average |
 | `light_need` | the percentage of daylight below which it starts to die of shade |
 | `drought_tolerance`, `palatability` | from 0 to 100: how well it bears drought, and how much livestock like it |
 
