@@ -6,7 +6,7 @@ import ./parish { Year }
 import ./stand { Account, Stand, balance, census }
 import ./study { Study }
 import ./wall { Side, Wall }
-import ./work { Layout, Work, keeps_the_rules }
+import ./work { Layout, Work, keeps_the_rules, waters_planted_seedlings }
 
 pub type RunNumber = u32 where it >= 1, "must be at least 1"
 
@@ -43,6 +43,14 @@ pub fn Forest.step(edit self, study: Study, layout: Layout, year: Year) -> Recor
       and result.accounts[species].planted == census(result.work.planted, species)
       and balance(result.accounts[species]) == census(@stand.trees, species)
   }
+
+  // The trees that get water are exactly those whose watering is in the record, and so paid for.
+  claim nature.pass_year.calls.size == 1
+  claim every nature.pass_year(conditions: met) returned _ {
+    every at: Int { met.watered.has(at) == result.work.watered.has(at) }
+  }
+
+  claim waters_planted_seedlings(old @stand.trees, result.work)
 
   @stand.open_year()
   @wall.crumble(study.parish.wall_life_years, edit @chance)

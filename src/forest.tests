@@ -1,5 +1,5 @@
 import ./parish { Offer, Plan, Planting, Walling, Workdays, Zone }
-import ./samples { small_study, weira }
+import ./samples { bisana, small_study, tree, weira }
 
 fn records(sample: Study, plan: Plan, luck: Luck) -> List<Record> {
   var all = List<Record>()
@@ -105,4 +105,18 @@ test "the water reaches the trees that were planted" {
   })
 
   expect lost_shares[0] > 0.8 and lost_shares[1] < 0.5
+}
+
+test "the water doesn't reach the seedlings that nobody planted" {
+  var sample = small_study()
+  sample.parish.grazing_percent = 0.0
+  sample.parish.dry_year_percent = 100.0
+  sample.species[bisana].drought_tolerance = 0.0
+  sample.survey = List.filled(1000, tree(bisana, 0, 0, 0.5, :surveyed_young))
+  plan = Plan { name: "any", planting: Planting { zone: :gaps, watering_years: 20 } }
+
+  // With no shelter and no water, a dry year kills them all.
+  first = records(sample, plan, Luck { seed: 1, run: 1 })[0]
+  expect first.work.watered == [1000, 1001, 1002, 1003, 1004, 1005]
+  expect first.accounts[bisana].died_of(:drought) >= 1000
 }

@@ -33,6 +33,13 @@ pub fn pass_year(
   conditions: Conditions,
   edit rng: Rng,
 ) {
+  // Each tree's fate is drawn once, in order, and water helps only the trees that were given it.
+  claim fate.calls.size == old stand.trees.size
+  claim before fate(_, tree, around, _) {
+    identical(tree, (old stand.trees)[fate.calls.size])
+      and around.is_watered == conditions.watered.has(fate.calls.size)
+  }
+
   (crowns, light) = canopy.measure(site, all_species, stand.trees)
   var fates = List<Fate>()
   for at, tree in stand.trees {

@@ -19,6 +19,10 @@ pub spec fn is_well_placed(site: Site, seedling: Tree) -> Bool {
   is_soil(site, seedling.square) and not is_beside_entrance(site, seedling.square)
 }
 
+pub spec fn is_planted_seedling(tree: Tree) -> Bool {
+  tree.origin is :planted and tree.height_m < 2.0
+}
+
 pub spec fn is_within_stock(study: Study, offer: Offer, seedlings: [Tree]) -> Bool {
   every id in 0..study.species.size {
     census(seedlings, id) <= (offer.seedlings.get(study.species[id].name) else 0)
@@ -57,6 +61,7 @@ pub fn choose(
   require limit >= 0
   claim result.size <= limit
   claim every seedling in result { is_well_placed(study.site, seedling) }
+  claim every seedling in result { is_planted_seedling(seedling) }
   claim is_within_stock(study, offer, result)
 
   var stock = study.species.map(species => {

@@ -3,7 +3,7 @@
 import ./canopy
 import ./grid { Square, square_metres }
 import ./parish { Costs, Offer, Plan, Workdays, Year }
-import ./planting { is_well_placed, is_within_stock }
+import ./planting { is_planted_seedling, is_well_placed, is_within_stock }
 import ./stand { Tree }
 import ./study { Study }
 import ./wall { Line, bars_the_way }
@@ -44,6 +44,18 @@ pub spec fn keeps_the_rules(study: Study, offer: Offer, work: Work) -> Bool {
     and work.workdays <= offer.workdays
 }
 
+// Each watering goes to a different tree, which was planted and is still under 2 m. `trees` is the
+// stand before this year's planting.
+pub spec fn waters_planted_seedlings(trees: [Tree], work: Work) -> Bool {
+  stand = trees + work.planted
+  has_no_repeats(work.watered)
+    and every at in work.watered { 0 <= at < stand.size and is_planted_seedling(stand[at]) }
+}
+
+spec fn has_no_repeats(positions: [Int]) -> Bool {
+  every a in 0..positions.size, b in 0..a { positions[a] != positions[b] }
+}
+
 pub fn schedule(
   study: Study,
   layout: Layout,
@@ -53,6 +65,7 @@ pub fn schedule(
   missing_sections: Size,
 ) -> Work {
   claim keeps_the_rules(study, offer, result)
+  claim waters_planted_seedlings(trees, result)
 
   costs = study.parish.workdays_for
   var left: Workdays = offer.workdays
@@ -107,8 +120,13 @@ fn affordable(workdays: Workdays, each_job: Workdays) -> Int {
 
 // The planted seedlings that are due for watering, youngest first. They're planted at the age of 1.
 fn thirsty(trees: [Tree], watering_years: Int) -> List<Int> {
+  claim has_no_repeats(result)
+  claim every at in result { 0 <= at < trees.size and is_planted_seedling(trees[at]) }
+
   var due = List<Int>()
   for at, tree in reverse trees {
+    invariant every later in due { later >= at }
+
     if tree.origin is :planted and tree.age <= watering_years and canopy.is_seedling(tree) {
       due.push(at)
     }
