@@ -26,6 +26,7 @@ pub data Record { year: Year, is_dry: Bool, work: Work, accounts: List<Account> 
 // The forest on the day of the survey.
 pub fn Forest.new(study: Study, layout: Layout, luck: Luck) -> Forest {
   claim identical(result.stand.trees, study.survey)
+  claim result.wall.is_standing == List.filled(layout.line?.sections.size else 0, false)
 
   Forest {
     stand: Stand.new(study.species.size, study.survey),
@@ -52,6 +53,19 @@ pub fn Forest.step(edit self, study: Study, layout: Layout, year: Year) -> Recor
 
   claim waters_planted_seedlings(old @stand.trees, result.work)
 
+  // The wall gains exactly the sections in the record, and loses only those that crumbled.
+  claim @wall.is_standing.size == old @wall.is_standing.size and Wall.crumble.calls.size == 1
+  claim every Wall.crumble(crumbled) returned _ {
+    crumbled.missing() >= old @wall.missing()
+      and @wall.missing() == crumbled.missing() - result.work.wall_sections
+  }
+
+  // The grazing that the trees meet is worked out from that wall.
+  claim every grazing(wall: sheltering) returned _ { sheltering == @wall }
+  claim before nature.pass_year(conditions: met) {
+    last grazing returned risks and identical(risks, met.grazing)
+  }
+
   @stand.open_year()
   @wall.crumble(study.parish.wall_life_years, edit @chance)
 
@@ -73,6 +87,7 @@ pub fn Forest.step(edit self, study: Study, layout: Layout, year: Year) -> Recor
 fn Forest.carry_out(edit self, jobs: Work) {
   // Every living tree is still there, just as it was.
   claim identical(@stand.trees, old @stand.trees + jobs.planted)
+  claim @wall.missing() == old @wall.missing() - jobs.wall_sections
 
   @wall.build(jobs.wall_sections)
   @stand.plant(jobs.planted)

@@ -120,3 +120,22 @@ test "the water doesn't reach the seedlings that nobody planted" {
   expect first.work.watered == [1000, 1001, 1002, 1003, 1004, 1005]
   expect first.accounts[bisana].died_of(:drought) >= 1000
 }
+
+test "a wall that's one section short stays so until that section is paid for" {
+  var sample = small_study()
+  sample.parish.wall_life_years = Int.max_value()
+  sample.parish.offers = [
+    Offer { from_year: 1, to_year: 1, workdays: 50 },
+    Offer { from_year: 2, to_year: 2, workdays: 2.49 },
+    Offer { from_year: 4, to_year: 5, workdays: 99 },
+  ]
+
+  // The line has 21 sections, at 2.5 days each.
+  var years = List<(Int, Int)>()
+  layout = Layout.new(sample, Plan { name: "any", wall: Walling {} })
+  _ = grow(sample, layout, Luck { seed: 1, run: 1 }, 5, (forest, record) => {
+    years.push((record.work.wall_sections, forest.standing_sections(layout).size))
+  })
+
+  expect years == [(20, 20), (0, 20), (0, 20), (1, 21), (0, 21)]
+}

@@ -98,10 +98,15 @@ const whole_wall_protection = 0.92
 
 // Which of a line's sections are standing.
 pub type Wall { pub readonly is_standing: List<Bool> }
+  claim every method { @is_standing.size == old @is_standing.size }
 
 pub fn Wall.unbuilt(sections: Size) -> Wall { Wall { is_standing: List.filled(sections, false) } }
 
-pub fn Wall.missing(self) -> Size { @is_standing.count(is_standing => not is_standing) }
+pub fn Wall.missing(self) -> Size {
+  claim result + @is_standing.count(is_standing => is_standing) == @is_standing.size
+
+  @is_standing.count(is_standing => not is_standing)
+}
 
 pub fn Wall.build(edit self, sections: Size) {
   require sections <= @missing()
@@ -114,6 +119,8 @@ pub fn Wall.build(edit self, sections: Size) {
 }
 
 pub fn Wall.crumble(edit self, life_years: Int, edit rng: Rng) {
+  claim @missing() >= old @missing()
+
   for edit is_standing in @is_standing {
     if rng.chance(1.0 / F64(life_years)) { is_standing = false }
   }
