@@ -94,6 +94,8 @@ fn Forest.carry_out(edit self, jobs: Work) {
 }
 
 pub fn Forest.standing_sections(self, layout: Layout) -> List<Side> {
+  claim every side in result { layout.line is some(marked) and marked.sections.has(side) }
+
   line = layout.line else return []
   var standing = List<Side>()
   for at, side in line.sections {

@@ -27,13 +27,17 @@ pub fn Line.around(site: Site, setback_m: Int) -> Line {
   }
 }
 
-// Whether a wall between these squares would touch an entrance, or stop someone who's walking along
-// the paths and gathering places, or onto them from beyond the map.
+// Whether a wall between these squares would touch an entrance, or stop someone who's walking on
+// public ground, or onto it from beyond the map.
 pub spec fn bars_the_way(site: Site, inside: Square, outside: Square) -> Bool {
   site.ground(inside) is some(:entrance)
     or site.ground(outside) is some(:entrance)
-    or (site.ground(inside) is some(:path | :gathering)
-      and site.ground(outside) is none | some(:path | :gathering))
+    or (is_walked(site, inside) and (site.ground(outside) is none or is_walked(site, outside)))
+}
+
+// This names the grounds for itself, so that a slip in Ground's table can't change the claim too.
+spec fn is_walked(site: Site, square: Square) -> Bool {
+  site.ground(square) is some(:path | :entrance | :gathering | :grave | :church)
 }
 
 fn needs_gate(site: Site, side: Side) -> Bool {

@@ -58,25 +58,90 @@ fn can_walk_to(site: Site, line: Line, goal: Square) -> Bool {
   false
 }
 
-test "on any map, every entrance can still be walked to" {
-  var rng = random.new(1), entrances = 0
+// Visits those of 3,000 random maps that can be read, each with a wall at a random setback.
+fn each_random_line(visit: fn(Site, Line)) {
+  var rng = random.new(1)
   for _ in 0..3000 {
     map = List.filled_by(
       6,
       _ => List.filled_by(6, _ => "ffff..x====G+CE"[rng.below(15)]).into_text() else "",
     )
     land = site.read(map.join("\n")) catch _ { continue }
-    line = Line.around(land, rng.below(15))
-    for square in land.map.squares() {
-      if land.ground(square) == :forest { expect line.encloses.at(square) }
-      if land.ground(square) == :entrance {
-        expect can_walk_to(land, line, square)
-        entrances += 1
-      }
+    visit(land, Line.around(land, rng.below(15)))
+  }
+}
+
+fn squares_of(site: Site, ground: Ground) -> List<Square> {
+  site.map.squares().filter(square => site.ground(square) == ground)
+}
+
+test "on any map, every entrance can still be walked to" {
+  var entrances = 0
+  each_random_line((land, line) => {
+    for square in squares_of(land, :forest) { expect line.encloses.at(square) }
+    for square in squares_of(land, :entrance) {
+      expect can_walk_to(land, line, square)
+      entrances += 1
+    }
+  })
+
+  expect entrances > 1000
+}
+
+// The squares of the map that can be walked to from `start`, without crossing any of `barriers`.
+fn walk_from(site: Site, start: Square, barriers: [Side], grounds: Str) -> Set<Square> {
+  var seen = Set.of([start]), waiting: List<Square> = [start]
+  while waiting.pop() is some(here) {
+    for next in here.neighbours() {
+      ground = site.ground(next) else continue
+      is_barred = barriers.has(Side { inside: here, outside: next })
+        or barriers.has(Side { inside: next, outside: here })
+      if is_barred or seen.has(next) or not grounds.contains("{ground.symbol}") { continue }
+      seen.add(next)
+      waiting.push(next)
     }
   }
 
-  expect entrances > 1000
+  seen
+}
+
+test "on any map, the ways on from an entrance to the church and the graves stay open" {
+  var churches = 0
+  each_random_line((land, line) => {
+    for entrance in squares_of(land, :entrance) {
+      before = walk_from(land, entrance, [], "=EG+C")
+      expect walk_from(land, entrance, line.sections, "=EG+C") == before
+      churches += before.count(square => land.ground(square) == :church)
+    }
+  })
+
+  expect churches > 500
+}
+
+test "a wall leaves a gate where a path meets the church or a grave" {
+  line = Line.around(site_of("..fff\n=={each("C", "+")}ff\n..fff"), 0)
+  expect line.gates
+    == [Side { inside: Square { column: 2, row: 1 }, outside: Square { column: 1, row: 1 } }]
+}
+
+test "on any map, the line goes all the way round, and has gates only on public ground" {
+  each_random_line((land, line) => {
+    var boundary = 0
+    for inside in land.map.squares().filter(square => line.encloses.at(square)) {
+      for outside in inside.neighbours() {
+        if land.map.has(outside) and line.encloses.at(outside) { continue }
+        side = Side { inside, outside }
+        expect line.sections.has(side) != line.gates.has(side)
+        boundary += 1
+      }
+    }
+
+    expect line.sections.size + line.gates.size == boundary
+    for gate in line.gates {
+      ends = [gate.inside, gate.outside].filter_map(square => land.ground(square))
+      expect ends.has(:entrance) or ends.all(ground => ground is not (:forest | :pasture | :field))
+    }
+  })
 }
 
 test "a wall protects little until it's nearly whole, and crumbles if it's left" {
