@@ -24,6 +24,8 @@
   watered first, and watering stops once a tree reaches 2 m.
 - A wall runs along the sides of squares, in sections of 5 m, so a curved one is costed as a staircase.
   Gates cost nothing. A path that ends at the forest's edge with no entrance gets no gate.
+- An entrance that stands back from the wall, with no path of its own through it, gets one gate: at the
+  nearest place where its paths meet the wall, or in the nearest section if they don't.
 - A whole wall stops 92% of the grazing inside it. One with a tenth missing stops under half of that.
 - Wild seedlings come up only on forest and pasture, at most four to a square. Surveyed trees may stand
   on any ground.

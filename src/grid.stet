@@ -65,8 +65,17 @@ pub fn Grid.each_near(self, centre: Square, reach: Int, visit: fn(Square)) {
 // Marks the squares that a walker from beyond the map can step on. An impassable square can be
 // stepped on, but not crossed.
 pub fn Grid.reached_from_outside(self, is_passable: fn(Square) -> Bool) -> Grid<Bool> {
+  border = @squares().filter(square => square.neighbours().any(next => not @has(next)))
+  @reached_from(border, is_passable)
+}
+
+// The same, for a walker who starts on any of the squares in `waiting`.
+pub fn Grid.reached_from(
+  self,
+  take waiting: List<Square>,
+  is_passable: fn(Square) -> Bool,
+) -> Grid<Bool> {
   var reached = @map_squares(_ => false)
-  var waiting = @squares().filter(square => square.neighbours().any(next => not @has(next)))
   while waiting.pop() is some(square) {
     if not @has(square) or reached.at(square) { continue }
     reached.at(square) = true

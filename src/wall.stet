@@ -20,11 +20,14 @@ pub fn Line.around(site: Site, setback_m: Int) -> Line {
 
   encloses = enclosure(site, setback_m)
   sides = outline(encloses)
-  Line {
-    encloses,
-    sections: sides.filter(side => not needs_gate(site, side)),
-    gates: sides.filter(side => needs_gate(site, side)),
+  var sections = sides.filter(side => not needs_gate(site, side))
+  var gates = sides.filter(side => needs_gate(site, side))
+  for square in site.map.squares() {
+    if site.map.at(square) is not :entrance or encloses.at(square) { continue }
+    if missing_gate(site, square, sections, gates) is some(at) { gates.push(sections.remove(at)) }
   }
+
+  Line { encloses, sections, gates }
 }
 
 // Whether a wall between these squares would touch an entrance, or stop someone who's walking on
@@ -44,6 +47,26 @@ fn needs_gate(site: Site, side: Side) -> Bool {
   inside = site.map.at(side.inside)
   outside = site.ground(side.outside) else return inside.is_public
   inside is :entrance or outside is :entrance or (inside.is_public and outside.is_public)
+}
+
+// An entrance may stand back from the wall. If the public ground that joins it leads to no gate,
+// this finds the section to open: the nearest one on that ground, or else the nearest of all.
+fn missing_gate(site: Site, entrance: Square, sections: [Side], gates: [Side]) -> Size? {
+  reached = site.map.reached_from([entrance], square => is_open_to(site, entrance, square))
+  way = Set.of(site.map.squares().filter(at => reached.at(at) and is_open_to(site, entrance, at)))
+  if gates.any(
+    gate => gate.outside == entrance or (way.has(gate.outside) and way.has(gate.inside))
+  ) {
+    return none
+  }
+
+  sections.find_min_by(side => (not way.has(side.outside), entrance.metres_to(side.outside)))
+}
+
+// A way that leads in through another entrance doesn't count.
+fn is_open_to(site: Site, entrance: Square, square: Square) -> Bool {
+  ground = site.map.at(square)
+  square == entrance or (ground.is_public and ground is not :entrance)
 }
 
 // A clearing that's surrounded is enclosed too, and gets no wall of its own.

@@ -124,7 +124,40 @@ test "a wall leaves a gate where a path meets the church or a grave" {
     == [Side { inside: Square { column: 2, row: 1 }, outside: Square { column: 1, row: 1 } }]
 }
 
-test "on any map, the line goes all the way round, and has gates only on public ground" {
+fn gates_on(map: Str) -> List<((Int, Int), (Int, Int))> {
+  Line.around(site_of(map), 0).gates.map(gate => {
+    ((gate.outside.column, gate.outside.row), (gate.inside.column, gate.inside.row))
+  })
+}
+
+test "an entrance that stands back from the forest gets a gate where its path meets the wall" {
+  expect gates_on("....fff\n=E==fCf\n....fff") == [((3, 1), (4, 1))]
+  expect gates_on("=E.fff\n.=.fCf\n.=.fff\n.===..") == [((3, 3), (3, 2))]
+
+  // With no path onward, the gate faces the entrance.
+  expect gates_on("...fff\n=E.fCf\n...fff") == [((2, 1), (3, 1))]
+
+  // It doesn't have to share another entrance's gate.
+  expect gates_on("===Eff\n=..fCf\n=E=fff").has(((2, 2), (3, 2)))
+
+  // A path that already leads in needs no other, and one with no entrance gets none.
+  expect gates_on("...fff\n=E==Cf\n...fff") == [((2, 1), (3, 1))]
+  expect gates_on("...fff\n===fCf\n...fff") == []
+}
+
+test "on any map, every entrance still leads inside the wall" {
+  var outside = 0
+  each_random_line((land, line) => {
+    for entrance in squares_of(land, :entrance) {
+      expect walk_from(land, entrance, line.sections, "f.x=EG+C").any(at => line.encloses.at(at))
+      if not line.encloses.at(entrance) { outside += 1 }
+    }
+  })
+
+  expect outside > 100
+}
+
+test "on any map, the line goes all the way round, with no gate that nobody needs" {
   each_random_line((land, line) => {
     var boundary = 0
     for inside in land.map.squares().filter(square => line.encloses.at(square)) {
@@ -137,10 +170,18 @@ test "on any map, the line goes all the way round, and has gates only on public 
     }
 
     expect line.sections.size + line.gates.size == boundary
-    for gate in line.gates {
+
+    // A gate is at an entrance or on public ground, but for one to an entrance that stands back.
+    others = line.gates.count(gate => {
       ends = [gate.inside, gate.outside].filter_map(square => land.ground(square))
-      expect ends.has(:entrance) or ends.all(ground => ground is not (:forest | :pasture | :field))
-    }
+      not ends.has(:entrance) and ends.any(ground => ground is :forest | :pasture | :field)
+    })
+
+    expect others <= squares_of(land, :entrance).count(entrance => {
+      not line.encloses.at(entrance) and entrance.neighbours().all(next => {
+        land.ground(next) is none | some(:entrance) or not line.encloses.at(next)
+      })
+    })
   })
 }
 
