@@ -36,8 +36,18 @@ pub fn Forest.new(study: Study, layout: Layout, luck: Luck) -> Forest {
   }
 }
 
-pub fn Forest.step(edit self, study: Study, layout: Layout, year: Year) -> Record {
+fn Forest.step(edit self, study: Study, layout: Layout, year: Year) -> Record {
+  claim result.year == year
   claim keeps_the_rules(study, study.parish.offer_in(year), result.work)
+
+  // Nature gets every tree that was alive, along with those planted, and only it changes them.
+  claim before nature.pass_year(standing) {
+    last work.schedule returned jobs and identical(standing.trees, old @stand.trees + jobs.planted)
+  }
+
+  claim last nature.pass_year(left) returned _ and identical(left, @stand)
+
+  claim identical(result.accounts, @stand.accounts)
   claim result.accounts.size == @stand.accounts.size == old @stand.accounts.size
   claim every species in 0..result.accounts.size {
     result.accounts[species].opening == census(old @stand.trees, species)
@@ -113,6 +123,15 @@ fn grazing(study: Study, layout: Layout, wall: Wall) -> Grid<F64> {
   })
 }
 
+// Whether this is the forest as the latest year left it, or before any year, as it was surveyed.
+spec fn is_latest(forest: Forest) -> Bool {
+  if Forest.step called {
+    last Forest.step(left) returned _ and identical(left, forest)
+  } else {
+    last Forest.new returned surveyed and identical(surveyed, forest)
+  }
+}
+
 // Grows the forest from the survey to the end of `years`, and passes on each year as it ends.
 pub fn grow(
   study: Study,
@@ -122,6 +141,17 @@ pub fn grow(
   note: fn(Forest, Record),
 ) -> Forest {
   require 0 <= years <= parish.last_year
+
+  // Each year comes once and in order, so that no year's offer is spent twice.
+  claim Forest.step.calls.size == years
+  claim before Forest.step(_, _, _, year) { year == Forest.step.calls.size + 1 }
+
+  // Each year starts from the forest that the last one left, and the first from the survey.
+  claim before Forest.step(opening, given, marked, _) {
+    identical(given, study) and identical(marked, layout) and is_latest(opening)
+  }
+
+  claim is_latest(result)
 
   var forest = Forest.new(study, layout, luck)
   for year in 1..=years {
