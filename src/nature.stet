@@ -4,7 +4,7 @@ import math { tau }
 import random { Rng }
 import ./canopy { Canopy, is_seedling }
 import ./grid { Grid, Square, square_metres }
-import ./site { Site }
+import ./site { Site, is_soil }
 import ./species { Species }
 import ./stand { Cause, Fate, Stand, Tree }
 
@@ -40,6 +40,9 @@ pub fn pass_year(
       and around.is_watered == conditions.watered.has(fate.calls.size)
   }
 
+  // The only trees that nature adds are wild, and they come up only on forest or pasture.
+  claim before Stand.pass_year(_, _, seedlings) { are_wild(site, seedlings) }
+
   (crowns, light) = canopy.measure(site, all_species, stand.trees)
   var fates = List<Fate>()
   for at, tree in stand.trees {
@@ -57,6 +60,10 @@ pub fn pass_year(
   crush(site, all_species, stand.trees, edit fates, edit rng)
   sprouts = seed_fall(site, all_species, stand.trees, crowns, conditions.is_dry_year, edit rng)
   stand.pass_year(fates, with_room(site, stand.trees, fates, sprouts))
+}
+
+spec fn are_wild(site: Site, seedlings: [Tree]) -> Bool {
+  every tree in seedlings { tree.origin is :seeded and is_soil(site, tree.square) }
 }
 
 fn fate(species: Species, tree: Tree, around: Surroundings, edit rng: Rng) -> Fate {
@@ -130,6 +137,8 @@ fn seed_fall(
   is_dry_year: Bool,
   edit rng: Rng,
 ) -> List<Tree> {
+  claim are_wild(site, result)
+
   var sprouts = List<Tree>()
   for parent in trees {
     if not is_adult(all_species, parent) { continue }

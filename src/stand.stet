@@ -77,11 +77,24 @@ pub fn Stand.plant(edit self, seedlings: [Tree]) {
   claim every species in 0..@accounts.size {
     @accounts[species].opening == old @accounts[species].opening
       and @accounts[species].planted == old @accounts[species].planted + census(seedlings, species)
+      and @accounts[species].seeded == old @accounts[species].seeded
+      and @accounts[species].deaths == old @accounts[species].deaths
   }
 
   for seedling in seedlings {
     @accounts[seedling.species].planted += 1
     @trees.push(seedling)
+  }
+}
+
+// Those of the first `count` trees that live through the year, as they are at its end.
+spec fn survivors(trees: [Tree], fates: [Fate], count: Int) -> [Tree] {
+  tree = trees.get(count - 1) else return []
+  earlier = survivors(trees, fates, count - 1)
+  if fates.get(count - 1) is some(:grows_to(height_m)) {
+    earlier + [Tree { ..tree, height_m, age: tree.age +% 1 }]
+  } else {
+    earlier
   }
 }
 
@@ -92,10 +105,15 @@ pub fn Stand.pass_year(edit self, fates: [Fate], seedlings: [Tree]) {
   claim every species in 0..@accounts.size {
     @accounts[species].opening == old @accounts[species].opening
       and @accounts[species].planted == old @accounts[species].planted
+      and @accounts[species].seeded == old @accounts[species].seeded + census(seedlings, species)
   }
+
+  // A tree that doesn't die is a year older, in the same place, and no other tree is added.
+  claim identical(@trees, survivors(old @trees, fates, fates.size) + seedlings)
 
   var living = List<Tree>()
   for at, tree in @trees {
+    invariant identical(living, survivors(@trees, fates, at))
     invariant every species in 0..@accounts.size {
       balance(@accounts[species]) == census(living, species) + census(@trees[at..], species)
     }
