@@ -46,6 +46,48 @@ test "the work diary shows each year's jobs beside the offer" with scenarios {
   })
 }
 
+// The cells of the row of the comparison's first table that's for this plan.
+fn compared(arguments: Str, plan: Str) -> List<Text> {
+  row = run_command("compare {arguments}").stdout
+      .lines()
+      .first_where(line => line.starts_with("{plan} "))
+    else panic("{plan} isn't in the comparison")
+  row.words().map(word => Text(word))
+}
+
+test "the comparison's totals are the averages of the printed books" with scenarios {
+  with_sample(() => {
+    for plan in ["no-action", "plant", "all"] {
+      var planted = 0, in_ledger = 0, hundredths = 0
+      for run in 1..=3 {
+        diary = printed_rows("work p {plan} --seed 7 --run {run}")[1..]
+        planted += diary.sum(row => number(row[5]))
+        hundredths += diary.sum(row => number(row[6].replace(".", "")))
+        in_ledger += printed_rows("ledger p {plan} --seed 7 --run {run}")[1..]
+          .sum(row => number(row[4]))
+      }
+
+      expect planted == in_ledger
+      expect compared("p --seed 7 --runs 3", plan)[6..]
+        == [(F64(planted) / 3.0).to_fixed(0), (F64(hundredths) / 300.0).to_fixed(0)]
+    }
+  })
+}
+
+test "every row of the work diary is paid for, from that year's offer" with scenarios {
+  with_sample(() => {
+    var missing_m = 145
+    for at, row in printed_rows("work p all")[1..] {
+      (built_m, watered, planted) = (number(row[2]), number(row[4]), number(row[5]))
+      (spent, offered) = (number(row[6].replace(".", "")), number(row[7].replace(".", "")))
+      expect number(row[0]) == at + 1 and offered == if at < 20 { 3000 } else { 1000 }
+      expect spent == 50 * built_m + 50 * watered + 25 * planted and spent <= offered
+      expect number(row[3]) >= missing_m - built_m
+      missing_m = number(row[3])
+    }
+  })
+}
+
 test "the seed and the run choose the future" with scenarios {
   with_sample(() => {
     usual = printed_rows("ledger p all")

@@ -1,9 +1,9 @@
 // Judges each plan, over many runs of luck, by whether young trees replace the old canopy.
 import parallel
 import ./canopy
-import ./forest { Luck, RunNumber }
+import ./forest { Forest, Luck, RunNumber }
 import ./grid { square_metres }
-import ./parish { last_year }
+import ./parish { Workdays, last_year }
 import ./species { Species }
 import ./stand { SpeciesId, Tree }
 import ./study { Study }
@@ -18,7 +18,7 @@ pub data Run {
   replaced: F64,
   canopy_ha: F64,
   planted: Int,
-  workdays: F64,
+  workdays: Workdays,
 }
 
 pub data Outcome { layout: Layout, runs: List<Run> }
@@ -28,6 +28,18 @@ pub data Loss { species: SpeciesId, runs: Int }
 
 // The plan that replaces most of the old trees comes first, or in a tie, the one with less work.
 pub fn compare(study: Study, seed: Int, runs: RunNumber) -> List<Outcome> {
+  // Every plan is there, and each has the same runs of luck, numbered from 1.
+  claim result.size == study.parish.plans.size
+  claim every plan in study.parish.plans {
+    any outcome in result { identical(outcome.layout.plan, plan) }
+  }
+
+  claim every outcome in result {
+    outcome.runs.size == runs and every at in 0..outcome.runs.size {
+      identical(outcome.runs[at], run(study, outcome.layout, Luck { seed, run: u32(at + 1) }))
+    }
+  }
+
   study.parish.plans
     .map(plan => {
       layout = Layout.new(study, plan)
@@ -36,14 +48,30 @@ pub fn compare(study: Study, seed: Int, runs: RunNumber) -> List<Outcome> {
         runs: parallel.filled_by(runs, at => run(study, layout, Luck { seed, run: u32(at + 1) })),
       }
     })
-    .sorted_by(outcome => (-outcome.mean(run => run.replaced), outcome.mean(run => run.workdays)))
+    .sorted_by(
+      outcome => (-outcome.mean(run => run.replaced), outcome.mean(run => F64(run.workdays)))
+    )
 }
 
 fn run(study: Study, layout: Layout, luck: Luck) -> Run {
-  var planted = 0, workdays = 0.0
+  // The totals are the sums of the hundred years' records, which the books print one by one.
+  claim result.luck == luck and Forest.step.calls.size == 100
+  claim result.planted == Forest.step.calls.sum(year => year.result?.work.planted.size else 0)
+  claim result.workdays.units
+    == Forest.step.calls.sum(year => year.result?.work.workdays.units else 0)
+
+  // Successors are counted in the forest that the last year left.
+  claim result.successors.size == study.species.size
+  claim last Forest.step(ended) returned _ and every id, species in study.species {
+    result.successors[id] == ended.stand.trees.count(tree => {
+      tree.species == id and tree.origin is not :surveyed_old and tree.height_m >= species.adult_m
+    })
+  }
+
+  var planted = 0, workdays: Workdays = 0
   grown = forest.grow(study, layout, luck, last_year, (_, record) => {
     planted += record.work.planted.size
-    workdays += F64(record.work.workdays)
+    workdays += record.work.workdays
   })
 
   successors = count_successors(study.species, grown.stand.trees)

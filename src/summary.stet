@@ -27,7 +27,7 @@ pub fn plans_table(outcomes: [Outcome]) -> Table {
       "{percent(ranked[0].replaced)} to {percent(ranked[ranked.size - 1].replaced)}",
       result.mean(run => run.canopy_ha).to_fixed(2),
       result.mean(run => F64(run.planted)).to_fixed(0),
-      result.mean(run => run.workdays).to_fixed(0),
+      result.mean(run => F64(run.workdays)).to_fixed(0),
     ])
   }
 

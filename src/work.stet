@@ -12,6 +12,7 @@ import ./wall { Line, bars_the_way }
 pub type Layout { pub readonly plan: Plan, pub readonly line: Line?, planting_land: List<Square> }
 
 pub fn Layout.new(study: Study, plan: Plan) -> Layout {
+  claim identical(result.plan, plan) and (result.line is none) == (plan.wall is none)
   claim if result.line is some(marked) {
     every side in marked.sections { not bars_the_way(study.site, side.inside, side.outside) }
   }
