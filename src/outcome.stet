@@ -13,9 +13,9 @@ import ./work { Layout }
 pub data Run {
   luck: Luck,
   successors: List<Int>,  // for each species
-  // The share of the old trees for which there's a successor of the same species. A glut of one
+  // The number of old trees for which there's a successor of the same species. A glut of one
   // species can't hide the loss of another.
-  replaced: F64,
+  replaced: Int,
   canopy_ha: F64,
   planted: Int,
   workdays: Workdays,
@@ -40,17 +40,28 @@ pub fn compare(study: Study, seed: Int, runs: RunNumber) -> List<Outcome> {
     }
   }
 
-  study.parish.plans
-    .map(plan => {
-      layout = Layout.new(study, plan)
-      Outcome {
-        layout,
-        runs: parallel.filled_by(runs, at => run(study, layout, Luck { seed, run: u32(at + 1) })),
-      }
-    })
-    .sorted_by(
-      outcome => (-outcome.mean(run => run.replaced), outcome.mean(run => F64(run.workdays)))
-    )
+  claim every a in 0..result.size, b in 0..a { not is_better(result[a], result[b]) }
+
+  best_first(study.parish.plans.map(plan => {
+    layout = Layout.new(study, plan)
+    Outcome {
+      layout,
+      runs: parallel.filled_by(runs, at => run(study, layout, Luck { seed, run: u32(at + 1) })),
+    }
+  }))
+}
+
+spec fn is_better(one: Outcome, other: Outcome) -> Bool {
+  gain = one.runs.sum(run => run.replaced) - other.runs.sum(run => run.replaced)
+  extra_work = one.runs.sum(run => run.workdays.units) - other.runs.sum(run => run.workdays.units)
+  gain > 0 or (gain == 0 and extra_work < 0)
+}
+
+// This adds up whole numbers, since the rounding in a sum of shares would break ties at random.
+fn best_first(outcomes: [Outcome]) -> List<Outcome> {
+  outcomes.sorted_by(outcome => {
+    (-outcome.runs.sum(run => run.replaced), outcome.runs.sum(run => run.workdays.units))
+  })
 }
 
 fn run(study: Study, layout: Layout, luck: Luck) -> Run {
@@ -68,6 +79,14 @@ fn run(study: Study, layout: Layout, luck: Luck) -> Run {
     })
   }
 
+  // An old tree is replaced only by a successor of its own species, one for one.
+  claim result.replaced == range_list(0, study.species.size).sum(id => {
+    min(
+      study.survey.count(tree => tree.species == id and tree.origin is :surveyed_old),
+      result.successors[id],
+    )
+  })
+
   var planted = 0, workdays: Workdays = 0
   grown = forest.grow(study, layout, luck, last_year, (_, record) => {
     planted += record.work.planted.size
@@ -78,7 +97,7 @@ fn run(study: Study, layout: Layout, luck: Luck) -> Run {
   Run {
     luck,
     successors,
-    replaced: replaced_share(count_old(study), successors),
+    replaced: count_replaced(count_old(study), successors),
     canopy_ha: canopy_hectares(study, grown.stand.trees),
     planted,
     workdays,
@@ -102,10 +121,10 @@ pub fn count_old(study: Study) -> List<Int> {
   })
 }
 
-fn replaced_share(old_trees: [Int], successors: [Int]) -> F64 {
+fn count_replaced(old_trees: [Int], successors: [Int]) -> Int {
   var replaced = 0
   for id, count in old_trees { replaced += min(count, successors[id]) }
-  F64(replaced) / F64(old_trees.sum())
+  replaced
 }
 
 // The ground that's under the crowns of adult trees.

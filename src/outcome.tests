@@ -1,4 +1,18 @@
+import ./parish { Plan }
 import ./samples { bisana, small_study, tree, two_species, weira }
+
+fn outcome_of(name: Str, replaced: [Int], workdays: Int) -> Outcome {
+  runs = List.filled_by(replaced.size, at => Run {
+    luck: Luck { seed: 1, run: u32(at + 1) },
+    successors: [replaced[at], 0],
+    replaced: replaced[at],
+    canopy_ha: 0.0,
+    planted: 0,
+    workdays: Workdays(workdays),
+  })
+
+  Outcome { layout: Layout.new(small_study(), Plan { name }), runs }
+}
 
 test "a successor is an adult that wasn't one at the survey" {
   trees = [
@@ -13,8 +27,8 @@ test "a successor is an adult that wasn't one at the survey" {
 
 test "a glut of one species doesn't replace another" {
   expect count_old(small_study()) == [3, 1]
-  expect replaced_share([3, 1], [0, 500]) == 0.25
-  expect replaced_share([3, 1, 0], [2, 1, 9]) == 0.75
+  expect count_replaced([3, 1], [0, 500]) == 1
+  expect count_replaced([3, 1, 0], [2, 1, 9]) == 3
 }
 
 test "only adults count as canopy" {
@@ -34,10 +48,21 @@ test "a surveyed species is named if any run leaves it without a successor" {
     == [Loss { species: bisana, runs: 3 }, Loss { species: weira, runs: 1 }]
 }
 
+// As shares of ten old trees, 0.1 + 0.2 comes to a little more than 0.3 + 0.
+test "of two plans that replace as many trees, the one with less work comes first" {
+  outcomes = [
+    outcome_of("costly", [1, 2], 900),
+    outcome_of("cheap", [3, 0], 10),
+    outcome_of("best", [2, 2], 999),
+  ]
+  expect best_first(outcomes).map(outcome => outcome.layout.plan.name)
+    == ["best", "cheap", "costly"]
+}
+
 test "under heavy grazing, a wall is best, and planting without one is wasted work" {
   outcomes = compare(small_study(), 1, 10)
   expect outcomes.map(outcome => outcome.layout.plan.name) == ["all", "no-action", "plant"]
-  expect outcomes[1].mean(run => run.replaced) == outcomes[2].mean(run => run.replaced)
+  expect outcomes[1].runs.sum(run => run.replaced) == outcomes[2].runs.sum(run => run.replaced)
   expect outcomes[0].losses(small_study()).is_empty()
   expect outcomes[1].losses(small_study())[0].species == weira
 }

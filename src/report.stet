@@ -23,7 +23,7 @@ pub fn page(study: Study, outcomes: [Outcome]) -> Html {
     {style}
     <h1>Church forest renewal</h1>
     <p>{summary.introduction(study, outcomes)}</p>
-    {html_table(summary.plans_table(outcomes))}
+    {html_table(summary.plans_table(study, outcomes))}
     <h2>{summary.successors_caption}</h2>
     {html_table(summary.successors_table(study, outcomes))}
     <h2>The forest today</h2>
@@ -53,7 +53,7 @@ fn plan_section(study: Study, result: Outcome) -> Html {
 
   """
     <section><h2>Plan: {result.layout.plan.name}</h2>
-    <p>It replaces {summary.percent(result.mean(run => run.replaced))} of the old trees. {wall}The maps show run {luck.run}, a typical one.</p>
+    <p>It replaces {summary.replaced(study, result)} of the old trees. {wall}The maps show run {luck.run}, a typical one.</p>
     <p><b>Species with no successors, and in how many runs:</b> {summary.losses(study, result)}</p>
     <div class="maps">{maps}</div></section>
     """

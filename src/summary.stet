@@ -15,16 +15,16 @@ pub fn introduction(study: Study, outcomes: [Outcome]) -> Text {
     + "These are the averages of {runs} of each plan at year 100, with the best plan first."
 }
 
-pub fn plans_table(outcomes: [Outcome]) -> Table {
+pub fn plans_table(study: Study, outcomes: [Outcome]) -> Table {
   var rows: Table = [
     ["Plan", "Old trees replaced", "Worst to best", "Canopy ha", "Planted", "Workdays"],
   ]
   for result in outcomes {
-    ranked = result.ranked_runs()
+    shares = result.ranked_runs().map(run => percent_of_old(study, F64(run.replaced)))
     rows.push([
       result.layout.plan.name,
-      percent(result.mean(run => run.replaced)),
-      "{percent(ranked[0].replaced)} to {percent(ranked[ranked.size - 1].replaced)}",
+      replaced(study, result),
+      "{shares[0]} to {shares[shares.size - 1]}",
       result.mean(run => run.canopy_ha).to_fixed(2),
       result.mean(run => F64(run.planted)).to_fixed(0),
       result.mean(run => F64(run.workdays)).to_fixed(0),
@@ -61,7 +61,7 @@ pub fn losses(study: Study, result: Outcome) -> Text {
 }
 
 pub fn for_terminal(study: Study, outcomes: [Outcome]) -> Text {
-  var text = "{introduction(study, outcomes)}\n\n{aligned(plans_table(outcomes))}\n"
+  var text = "{introduction(study, outcomes)}\n\n{aligned(plans_table(study, outcomes))}\n"
   text.add("{successors_caption}\n{aligned(successors_table(study, outcomes))}\n")
   text.add("Species with no successors, and in how many runs\n")
   rows: Table = outcomes.map(result => [result.layout.plan.name, losses(study, result)])
@@ -69,7 +69,14 @@ pub fn for_terminal(study: Study, outcomes: [Outcome]) -> Text {
   text
 }
 
-pub fn percent(share: F64) -> Text { "{(share * 100.0).to_fixed(0)}%" }
+// The share of the old trees that a plan replaces, on average.
+pub fn replaced(study: Study, result: Outcome) -> Text {
+  percent_of_old(study, result.mean(run => F64(run.replaced)))
+}
+
+fn percent_of_old(study: Study, trees: F64) -> Text {
+  "{(100.0 * trees / F64(outcome.count_old(study).sum())).to_fixed(0)}%"
+}
 
 fn aligned(rows: Table) -> Text {
   alignments = List.filled_by(rows[0].size, at => if at == 0 { Align.left } else { Align.right })
