@@ -142,6 +142,24 @@ pub fn Outcome.mean(self, measure: fn(Run) -> F64) -> F64 { @runs.sum(measure) /
 // The runs from worst to best.
 pub fn Outcome.ranked_runs(self) -> List<Run> { @runs.sorted_by(run => run.replaced) }
 
+// No more than half of the runs did worse than this, and no more than half did better.
+pub spec fn is_typical(run: Run, runs: [Run]) -> Bool {
+  2 * runs.count(other => other.replaced < run.replaced) <= runs.size
+    and 2 * runs.count(other => other.replaced > run.replaced) <= runs.size
+}
+
+// The middle run, or the worse of the two middle ones.
+pub fn Outcome.typical_run(self) -> Run {
+  require not @runs.is_empty()
+  claim is_typical(result, @runs) and any run in @runs { identical(run, result) }
+
+  ranked = @ranked_runs()
+  middle = (ranked.size - 1) / 2
+  prove ranked[middle..].count(other => other.replaced < ranked[middle].replaced) == 0
+  prove ranked[..middle + 1].count(other => other.replaced > ranked[middle].replaced) == 0
+  ranked[middle]
+}
+
 // The surveyed species that were left without a successor in any run, the surest losses first.
 pub fn Outcome.losses(self, study: Study) -> List<Loss> {
   claim every id in 0..study.species.size {

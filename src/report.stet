@@ -3,7 +3,7 @@ import markup
 import ./drawing
 import ./forest { Forest }
 import ./grid { square_metres }
-import ./outcome { Outcome }
+import ./outcome { Outcome, is_typical }
 import ./parish { last_year }
 import ./study { Study }
 import ./summary { Table }
@@ -36,25 +36,30 @@ pub fn page(study: Study, outcomes: [Outcome]) -> Html {
 }
 
 // The maps follow the middle run, so that they show neither the best luck nor the worst.
-fn plan_section(study: Study, result: Outcome) -> Html {
-  luck = result.ranked_runs()[(result.runs.size - 1) / 2].luck
+fn plan_section(study: Study, judged: Outcome) -> Html {
+  claim before forest.grow(_, layout, luck, _, _) {
+    identical(layout, judged.layout)
+      and any run in judged.runs { run.luck == luck and is_typical(run, judged.runs) }
+  }
+
+  luck = judged.typical_run().luck
   var maps = List<Html>()
-  _ = forest.grow(study, result.layout, luck, last_year, (grown, record) => {
+  _ = forest.grow(study, judged.layout, luck, last_year, (grown, record) => {
     if mapped_years.has(record.year) {
-      maps.push(drawing.map(study, result.layout, grown, "Year {record.year}"))
+      maps.push(drawing.map(study, judged.layout, grown, "Year {record.year}"))
     }
   })
 
-  wall = if result.layout.line is some(line) {
+  wall = if judged.layout.line is some(line) {
     "Its wall is {line.sections.size * square_metres} m long. "
   } else {
     ""
   }
 
   """
-    <section><h2>Plan: {result.layout.plan.name}</h2>
-    <p>It replaces {summary.replaced(study, result)} of the old trees. {wall}The maps show run {luck.run}, a typical one.</p>
-    <p><b>Species with no successors, and in how many runs:</b> {summary.losses(study, result)}</p>
+    <section><h2>Plan: {judged.layout.plan.name}</h2>
+    <p>It replaces {summary.replaced(study, judged)} of the old trees. {wall}The maps show run {luck.run}, a typical one.</p>
+    <p><b>Species with no successors, and in how many runs:</b> {summary.losses(study, judged)}</p>
     <div class="maps">{maps}</div></section>
     """
 }
