@@ -168,6 +168,10 @@ pub fn Outcome.losses(self, study: Study) -> List<Loss> {
         and @runs.any(run => run.successors[id] == 0))
   }
 
+  claim every loss in result {
+    loss.runs == @runs.count(run => run.successors[loss.species] == 0)
+  }
+
   List
     .filled_by(study.species.size, species => {
       Loss { species, runs: @runs.count(run => run.successors[species] == 0) }

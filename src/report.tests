@@ -16,3 +16,27 @@ test "a plan's maps are of its middle run, which the page names" {
     expect page.contains(drawing.map(sample, judged.layout, grown, "Year {year}").text())
   }
 }
+
+test "each plan's section names the species that it loses, and the tables are whole" {
+  sample = small_study()
+  var outcomes = outcome.compare(sample, 1, 2)
+  for edit judged in outcomes {
+    for edit run in judged.runs { run.successors = [1, 1] }
+  }
+
+  outcomes[1].runs[0].successors = [0, 1]
+  outcomes[2].runs[0].successors = [1, 0]
+  outcomes[2].runs[1].successors = [0, 0]
+  parts = page(sample, outcomes).into_text().split_text("<section>").map(part => Text(part))
+  expect parts.size == 4
+  for at, named in ["none", "weira (1 of 2)", "bisana (2 of 2), weira (1 of 2)"][..] {
+    expect parts[at + 1].starts_with("<h2>Plan: {outcomes[at].layout.plan.name}</h2>")
+    expect parts[at + 1].contains("in how many runs:</b> {named}</p>")
+  }
+
+  for rows in [summary.plans_table(sample, outcomes), summary.successors_table(sample, outcomes)] {
+    for row in rows[1..] {
+      expect parts[0].contains("<tr><td>{row.join("</td><td>")}</td></tr>")
+    }
+  }
+}
