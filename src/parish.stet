@@ -53,6 +53,8 @@ Parish is Json
 pub const no_action = "no-action"
 
 pub fn read(text: Str, all_species: [Species]) -> Parish {
+  claim if succeeds { has_no_overlap(result.offers) }
+
   var parish = json.decode_strict<Parish>(text.trim_prefix("\u{feff}")) catch e {
     fail Mistake { message: "{e}" }
   }
@@ -63,7 +65,16 @@ pub fn read(text: Str, all_species: [Species]) -> Parish {
   parish
 }
 
+// No year has two offers, so there's no doubt about what the parish offered for it.
+spec fn has_no_overlap(offers: [Offer]) -> Bool {
+  every year in 1..=100 {
+    offers.count(offer => offer.from_year <= year <= offer.to_year) <= 1
+  }
+}
+
 fn check_offers(offers: [Offer], all_species: [Species]) {
+  claim if succeeds { has_no_overlap(offers) }
+
   for year in 1..=last_year {
     if offers.count(offer => offer.from_year <= year <= offer.to_year) > 1 {
       fail Mistake { message: "more than one offer covers year {year}" }

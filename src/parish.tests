@@ -43,3 +43,10 @@ test "a mistake in a plan is explained" {
     == `"tid" isn't in species.csv`
   expect mistake_in("", `{"name": "a", "wal": {}}`).contains("wal")
 }
+
+test "two offers can't share even one year" {
+  year = each(1, 50, 100)
+  whole = `{"from_year": 1, "to_year": 100, "workdays": 5}`
+  single = `{"from_year": Y, "to_year": Y, "workdays": 9}`.replace("Y", "{year}")
+  expect mistake_in("{whole},{single}", "") == "more than one offer covers year {year}"
+}

@@ -1,3 +1,5 @@
+import random
+
 const churchyard = """
   ..=...
   ffEfff
@@ -35,4 +37,37 @@ test "each entrance needs its own way to the edge of the map" {
   }
 
   expect read("fffff\n=E=E.\nfffff") fails Mistake { .. }
+}
+
+type Side = Int where 1 <= it <= 6
+
+test "any map is read square for square, and only its soil may be planted" (
+  seed: Int,
+  columns: Side,
+  rows: Side,
+) {
+  var rng = random.new(seed)
+  var lines = List.filled_by(rows, _ => List.filled_by(columns, _ => "fff..x==G+CE"[rng.below(12)]))
+  lines[0][0] = 'f'
+  site = read(lines.map(line => line.utf8_lossy()).join("\n")) catch mistake {
+    expect mistake.message.contains("needs its own path")
+    return
+  }
+
+  for row in -1..=rows {
+    for column in -1..=columns {
+      square = Square { column, row }
+      symbol = symbol_at(lines, square)
+      expect site.ground(square)?.symbol == symbol
+      expect site.may_plant(square)
+        == (symbol is some('f' | '.')
+          and [(0, 1), (1, 0), (0, -1), (-1, 0)].all(((east, south)) => {
+            symbol_at(lines, Square { column: column + east, row: row + south }) != 'E'
+          }))
+    }
+  }
+}
+
+fn symbol_at(lines: [List<u8>], square: Square) -> Char? {
+  Char(try (try lines.get(square.row)).get(square.column))
 }

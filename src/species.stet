@@ -34,6 +34,11 @@ pub Species is csv.Csv
 pub const browse_line_m = 2.0
 
 pub fn read(text: Str) -> List<Species> {
+  // Seedlings are offered by name, so two species of one name would each get the whole offer.
+  claim if succeeds {
+    every a in 0..result.size, b in 0..a { result[a].name != result[b].name }
+  }
+
   var all = List<Species>()
   sheet.each_record<Species>(text, [], (line, species) => {
     if find(all, species.name) is not none {

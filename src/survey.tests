@@ -46,3 +46,28 @@ test "a capital in a heading doesn't hide its column" {
   text = "Species,East_m,South_m,Height_m,Age\nweira,1,1,10,200"
   expect read(text, site.read("f"), two_species())[0].age == 200
 }
+
+type East = Int where 0 <= it < 50
+type South = Int where 0 <= it < 40
+type Height = Int where 1 <= it <= 20
+
+test "every row becomes one tree, on any ground and however many share its square" (
+  drawn: List<(Bool, East, South, Height)>,
+) {
+  // The first two stand together in the entrance.
+  var rows: List<(Bool, East, South, Height)> = [(true, 22, 12, 15), (true, 22, 12, 15)]
+  rows.extend(drawn)
+  var text = "species,east_m,south_m,height_m\n"
+  for (is_weira, east, south, height) in rows {
+    text.add("{if is_weira { "weira" } else { "bisana" }},{east},{south},{height}\n")
+  }
+
+  trees = read(text, samples.site_of(samples.site_txt), samples.two_species())
+  expect trees.size == rows.size
+  for at, (is_weira, east, south, height) in rows {
+    expect trees[at].species == if is_weira { samples.weira } else { samples.bisana }
+    expect trees[at].square == Square { column: east / 5, row: south / 5 }
+    expect trees[at].height_m == F64(height)
+    expect trees[at].origin == if height >= 8 { :surveyed_old } else { :surveyed_young }
+  }
+}
