@@ -139,3 +139,23 @@ test "a wall that's one section short stays so until that section is paid for" {
 
   expect years == [(20, 20), (0, 20), (0, 20), (1, 21), (0, 21)]
 }
+
+test "a whole wall shelters exactly the squares that it encloses" {
+  sample = small_study()
+  layout = Layout.new(sample, sample.parish.plans[2])
+  line = layout.line else panic("the plan has a wall")
+  var wall = Wall.unbuilt(line.sections.size)
+  wall.build(line.sections.size)
+  risks = grazing(sample, layout, wall)
+  for square in risks.squares() {
+    expect risks.at(square).to_fixed(3) == if line.encloses.at(square) { "0.076" } else { "0.950" }
+  }
+}
+
+test "the share of dry years is the parish's" {
+  var sample = small_study()
+  percent = each(0, 100)
+  sample.parish.dry_year_percent = F64(percent)
+  years = records(sample, Plan { name: "any" }, Luck { seed: 1, run: 1 })
+  expect years.count(record => record.is_dry) == percent
+}

@@ -1,4 +1,5 @@
-import ./samples { bisana, forest_site, site_of, tree, two_species, weira }
+import ./samples { bisana, closed_forest, forest_site, site_of, tree, two_species, weira }
+import ./stand { Origin }
 
 const mild = Surroundings {
   light: 1.0,
@@ -94,4 +95,86 @@ test "a falling adult crushes some young trees within its length, and no others"
   }
 
   expect 20 <= crushed <= 45
+}
+
+// How many of 1,000 seedlings on one square of a closed forest die of `cause` in a dry year.
+fn seedlings_lost(species: Species, column: Int, cause: Cause) -> Int {
+  site = forest_site(11)
+  var rng = random.new(1)
+  var stand = Stand.new(2, closed_forest(site) + List.filled(1000, tree(bisana, column, 5, 0.5)))
+  conditions = Conditions { is_dry_year: true, grazing: site.map.map_squares(_ => 0.0) }
+  pass_year(edit stand, site, [two_species()[weira], species], conditions, edit rng)
+  stand.accounts[bisana].died_of(cause)
+}
+
+test "a year's drought is worse for the seedlings at the edge than for those in the heart" {
+  tender = Species { ..two_species()[bisana], drought_tolerance: 0.0 }
+  expect 70 < seedlings_lost(tender, 5, :drought) < 130
+  expect 450 < seedlings_lost(tender, 0, :drought) < 550
+}
+
+test "a closed canopy kills about half of the light-demanding seedlings in a year" {
+  hardy = Species { ..two_species()[bisana], drought_tolerance: 100.0 }
+
+  // They get 5% of the daylight and need 45%, so the risk is 0.6 * (1 - 5 / 45), or 0.533.
+  expect 483 < seedlings_lost(hardy, 5, :shade) < 583
+  expect seedlings_lost(Species { ..hardy, light_need: 0.0 }, 5, :shade) == 0
+}
+
+test "the same seedling runs the same risks, whoever put it there" {
+  (origin, age) = (each(Origin.all), each(1, 2, 30))
+  around = Surroundings { ..mild, light: 0.1, exposure: 0.5, is_watered: each(false, true) }
+  (species, wild) = (two_species()[weira], tree(weira, 0, 0, 0.5))
+  other = Tree { ..wild, origin, age }
+  expect grazing_risk(species, other, around) == grazing_risk(species, wild, around)
+  expect drought_risk(species, other, around) == drought_risk(species, wild, around)
+  expect shade_risk(species, other, around) == shade_risk(species, wild, around)
+}
+
+test "a tree is safe from livestock and drought from the day that it reaches 2 m" {
+  species = two_species()[weira]
+  (under, over) = (tree(weira, 0, 0, 1.99), tree(weira, 0, 0, 2.0))
+  expect grazing_risk(species, under, mild) > 0.0 and drought_risk(species, under, mild) > 0.0
+  expect grazing_risk(species, over, mild) == 0.0 and drought_risk(species, over, mild) == 0.0
+}
+
+test "about two thirds of the trees have died of age by the end of their lifespan" {
+  species = two_species()[each(weira, bisana)]
+  var living = 1.0
+  for age in 0..species.lifespan {
+    living *= 1.0 - age_risk(species, Tree { ..tree(weira, 0, 0, 9.0), age })
+    if age < species.lifespan / 2 { expect living > 0.95 }
+  }
+
+  expect 0.3 < living < 0.4
+}
+
+test "the adults that fall in a year crush young trees, but never other adults" {
+  ancient = Tree { ..tree(weira, 0, 0, 15.0, :surveyed_old), age: 10_000 }
+  crushed = [3.0, 9.0].map(height_m => {
+    trees = [ancient] + List.filled(1000, tree(bisana, 0, 0, height_m))
+    var stand = Stand.new(2, trees), rng = random.new(1)
+    site = forest_site(1)
+    tolerant = two_species().map(species => Species { ..species, light_need: 0.0 })
+    conditions = Conditions { is_dry_year: false, grazing: site.map.map_squares(_ => 0.0) }
+    pass_year(edit stand, site, tolerant, conditions, edit rng)
+    stand.accounts[bisana].died_of(:crushing)
+  })
+
+  expect 350 < crushed[0] < 450 and crushed[1] == 0
+}
+
+test "seed falls as thickly and as far as its species' figures say, and half as thickly if it's dry" {
+  site = forest_site(201)
+  sheltered = site.map.map_squares(_ => 0.0)
+  crowns = Canopy { floor_light: sheltered, exposure: sheltered }
+  (spread_m, is_dry_year) = (each(15.0, 40.0), each(false, true))
+  species = Species { ..two_species()[weira], seedlings: 1000.0, spread_m }
+  parent = tree(weira, 100, 100, 15.0)
+  var rng = random.new(1)
+  sprouts = seed_fall(site, [species], [parent], crowns, is_dry_year, edit rng)
+  expect sprouts.size == if is_dry_year { 500 } else { 1000 }
+
+  mean_m = sprouts.sum(sprout => sprout.square.metres_to(parent.square)) / F64(sprouts.size)
+  expect 0.85 * spread_m < mean_m < 1.15 * spread_m
 }

@@ -189,7 +189,9 @@ test "a wall protects little until it's nearly whole, and crumbles if it's left"
   var wall = Wall.unbuilt(100), rng = random.new(1)
   wall.build(50)
   expect wall.missing() == 50 and wall.protection() < 0.01
-  wall.build(50)
+  wall.build(40)
+  expect wall.protection().to_fixed(2) == "0.40"
+  wall.build(10)
   expect wall.missing() == 0 and wall.protection() == 0.92
   for _ in 0..20 { wall.crumble(20, edit rng) }
   expect 50 < wall.missing() < 80
