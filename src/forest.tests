@@ -49,6 +49,13 @@ test "any plan keeps the parish's rules for a century" (
       }
     }
 
+    // Each seedling went to a square of its own, with no planted tree or tree of 2 m in it.
+    squares = Set.of(record.work.planted.map(seedling => seedling.square))
+    expect squares.size == record.work.planted.size
+    expect not before.any(tree => {
+      squares.has(tree.square) and (tree.origin is :planted or tree.height_m >= 2.0)
+    })
+
     before = trees
   })
 }

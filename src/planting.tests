@@ -1,4 +1,4 @@
-import ./samples { bisana, forest_site, small_study, tree, weira }
+import ./samples { bisana, closed_forest, forest_site, small_study, tree, weira }
 
 fn offer_of(weiras: Size, bisanas: Size) -> Offer {
   var offer = Offer { from_year: 1, to_year: 1, workdays: 0 }
@@ -57,4 +57,45 @@ test "the edge is the outer 15 m of forest, and any pasture inside the wall" {
   expect not land_in(:edge, site, none).has(pasture)
   expect land_in(:edge, site, Line.around(site, 5)).has(pasture)
   expect not land_in(:gaps, site, Line.around(site, 5)).has(pasture)
+}
+
+test "the brightest and most sheltered squares are planted first" {
+  // The gap's centre is as bright as the open strip in the east, but more sheltered.
+  sample = Study { ..small_study(), site: forest_site(15) }
+  (gap, shaded_rim, open) =
+    (Square { column: 5, row: 7 }, Square { column: 5, row: 6 }, Square { column: 14, row: 7 })
+  trees = closed_forest(sample.site)
+    .filter(tree => { tree.square.column < 10 and tree.square.metres_to(gap) > 9.0 })
+
+  expect best_first(sample, [open, shaded_rim, gap], trees) == [gap, shaded_rim, open]
+}
+
+test "a square needs a quarter of the daylight" {
+  // The crowns to its west shade the middle square more as they grow.
+  sample = Study { ..small_study(), site: forest_site(3) }
+  middle = Square { column: 1, row: 1 }
+  var lights = List<F64>()
+  for decimetres in 100..=200 {
+    trees = List.filled(3, tree(weira, 0, 1, F64(decimetres) / 10.0))
+    light = canopy.measure(sample.site, sample.species, trees).0.floor_light.at(middle)
+    expect best_first(sample, [middle], trees).has(middle) == (light >= 0.25)
+    lights.push(light)
+  }
+
+  expect lights.any(light => 0.24 < light < 0.25) and lights.any(light => 0.25 < light < 0.26)
+}
+
+test "a planted seedling keeps its square however long it stays small" {
+  stunted = Tree { ..tree(weira, 2, 2, 0.5, :planted), age: each(1, 20, 99) }
+  expect not chosen([stunted], offer_of(99, 0), 99)
+    .any(seedling => seedling.square == stunted.square)
+}
+
+test "old trees don't count toward a species' young ones" {
+  trees = [
+    tree(weira, 2, 2, 9.0, :surveyed_old),
+    tree(weira, 2, 2, 9.0, :surveyed_old),
+    tree(bisana, 2, 2, 0.5),
+  ]
+  expect chosen(trees, offer_of(9, 9), 1)[0].species == weira
 }

@@ -60,3 +60,16 @@ test "a plan with no jobs uses no workdays" {
   expect totals(scheduled(Plan { name: "none" }, 99, 9, [planted_at_age(1)]))
     == "0 built, 0 watered, 0 planted in 0.00"
 }
+
+test "when workdays are short, the youngest are watered first" {
+  trees = [planted_at_age(3), planted_at_age(2), planted_at_age(1)]
+  plan = Plan { name: "any", planting: Planting { zone: :gaps, watering_years: 3 } }
+  expect scheduled(plan, 1, 0, trees).watered == [2, 1]
+}
+
+test "a wall is set back as far as its plan says" {
+  sample = small_study()
+  setback_m = each(0, 5, 10, 15)
+  layout = Layout.new(sample, Plan { name: "any", wall: Walling { setback_m } })
+  expect layout.line == Line.around(sample.site, setback_m)
+}
