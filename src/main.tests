@@ -141,6 +141,21 @@ test "map draws the year that's asked for" with scenarios {
   })
 }
 
+test "map and report follow the seed, the run and the year" with scenarios {
+  with_sample(() => {
+    sample = samples.small_study()
+    layout = Layout.new(sample, sample.parish.plans[2])
+    for year in [1, 2, 100] {
+      grown = forest.grow(sample, layout, Luck { seed: 4, run: 3 }, year, (_, _) => {})
+      expect run_command("map p all --seed 4 --run 3 --year {year}").stdout
+        == text_map.draw(sample, layout, grown)
+    }
+
+    expect run_command("report p --seed 4 --runs 2").stdout
+      == report.page(sample, outcome.compare(sample, 4, 2)).into_text()
+  })
+}
+
 test "the report maps today and three future years of each plan, and escapes names" with scenarios {
   with_sample(() => {
     write_file("p/parish.json", samples.parish_json.replace(`"all"`, `"<all>"`))

@@ -36,6 +36,16 @@ test "only adults count as canopy" {
   expect canopy_hectares(small_study(), trees).to_fixed(4) == "0.0113"
 }
 
+test "a run's canopy is that of all the adults in year 100, old and new" {
+  var sample = small_study()
+  sample.survey = samples.closed_forest(sample.site)  // So that the wind leaves some old trees.
+  layout = Layout.new(sample, sample.parish.plans[2])
+  luck = Luck { seed: 1, run: 1 }
+  trees = forest.grow(sample, layout, luck, 100, (_, _) => {}).stand.trees
+  expect trees.any(tree => tree.origin is :surveyed_old)
+  expect run(sample, layout, luck).canopy_ha == canopy_hectares(sample, trees)
+}
+
 test "a surveyed species is named if any run leaves it without a successor" {
   var sample = small_study()
   sample.species.push(Species { ..sample.species[0], name: "never seen" })

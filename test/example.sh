@@ -12,6 +12,14 @@ sed -n 5p comparison | grep -q '^wide-wall '
 test "$(grep -c '<figure>' report.html)" = 19
 "$PROGRAM" map "$example" wall --year 50 | grep -q '#.*N.*#'
 
+# Output that can't be written exits with 3.
+if [ -w /dev/full ]; then
+  code=0
+  "$PROGRAM" ledger "$example" wall > /dev/full 2> complaint || code=$?
+  test "$code" = 3
+  grep -q 'the output is incomplete' complaint
+fi
+
 # Each row of a ledger adds up, and starts where its species' last row ended.
 check_ledger() {
   "$PROGRAM" ledger "$1" "$2" | awk -F, '
