@@ -2,7 +2,7 @@
 import random { Rng }
 import ./grid { Grid }
 import ./nature { Conditions }
-import ./parish { Year }
+import ./parish { Workdays, Year }
 import ./stand { Account, Stand, balance, census }
 import ./study { Study }
 import ./wall { Side, Wall }
@@ -16,6 +16,9 @@ pub data Luck { seed: Int, run: RunNumber }
 pub type Forest {
   pub readonly stand: Stand,
   pub readonly wall: Wall,
+  // The totals of all the work since the survey.
+  pub readonly planted: Int = 0,
+  pub readonly workdays: Workdays = 0,
   // The weather has a generator to itself, so that every plan meets the same dry years.
   weather: Rng,
   chance: Rng,
@@ -37,8 +40,11 @@ pub fn Forest.new(study: Study, layout: Layout, luck: Luck) -> Forest {
 }
 
 fn Forest.step(edit self, study: Study, layout: Layout, year: Year) -> Record {
-  claim result.year == year
+  claim result.year == year and work.schedule.calls.size == 1
+  claim last work.schedule returned jobs and identical(jobs, result.work)
   claim keeps_the_rules(study, study.parish.offer_in(year), result.work)
+  claim @planted == old @planted + result.work.planted.size
+  claim @workdays.units == old @workdays.units + result.work.workdays.units
 
   // Nature gets every tree that was alive, along with those planted, and only it changes them.
   claim before nature.pass_year(standing) {
@@ -101,6 +107,8 @@ fn Forest.carry_out(edit self, jobs: Work) {
 
   @wall.build(jobs.wall_sections)
   @stand.plant(jobs.planted)
+  @planted += jobs.planted.size
+  @workdays += jobs.workdays
 }
 
 pub fn Forest.standing_sections(self, layout: Layout) -> List<Side> {
@@ -132,6 +140,16 @@ spec fn is_latest(forest: Forest) -> Bool {
   }
 }
 
+// The seedlings in the records of all the years that have been stepped.
+pub spec fn planted_so_far() -> Int {
+  Forest.step.calls.sum(year => year.result?.work.planted.size else 0)
+}
+
+// The workdays in those records, in hundredths.
+pub spec fn hundredths_so_far() -> Int {
+  Forest.step.calls.sum(year => year.result?.work.workdays.units else 0)
+}
+
 // Grows the forest from the survey to the end of `years`, and passes on each year as it ends.
 pub fn grow(
   study: Study,
@@ -152,9 +170,17 @@ pub fn grow(
   }
 
   claim is_latest(result)
+  claim result.planted == planted_so_far() and result.workdays.units == hundredths_so_far()
+  claim before Forest.new(given, marked, drawn) {
+    identical(given, study) and identical(marked, layout) and drawn == luck
+  }
 
   var forest = Forest.new(study, layout, luck)
-  for year in 1..=years {
+  for year in 1..years + 1 {
+    // These keep the proof from depending on a long search.
+    invariant Forest.step.calls.size == year - 1 and is_latest(forest)
+    invariant forest.planted == planted_so_far() and forest.workdays.units == hundredths_so_far()
+
     record = forest.step(study, layout, year)
     note(forest, record)
   }

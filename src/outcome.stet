@@ -1,7 +1,7 @@
 // Judges each plan, over many runs of luck, by whether young trees replace the old canopy.
 import parallel
 import ./canopy
-import ./forest { Forest, Luck, RunNumber }
+import ./forest { Forest, Luck, RunNumber, hundredths_so_far, planted_so_far }
 import ./grid { square_metres }
 import ./parish { Workdays, last_year }
 import ./species { Species }
@@ -65,11 +65,14 @@ fn best_first(outcomes: [Outcome]) -> List<Outcome> {
 }
 
 fn run(study: Study, layout: Layout, luck: Luck) -> Run {
+  claim before forest.grow(given, marked, drawn, _, _) {
+    identical(given, study) and identical(marked, layout) and drawn == luck
+  }
+
   // The totals are the sums of the hundred years' records, which the books print one by one.
   claim result.luck == luck and Forest.step.calls.size == 100
-  claim result.planted == Forest.step.calls.sum(year => year.result?.work.planted.size else 0)
-  claim result.workdays.units
-    == Forest.step.calls.sum(year => year.result?.work.workdays.units else 0)
+  claim result.planted == planted_so_far()
+  claim result.workdays.units == hundredths_so_far()
 
   // Successors are counted in the forest that the last year left.
   claim result.successors.size == study.species.size
@@ -87,20 +90,15 @@ fn run(study: Study, layout: Layout, luck: Luck) -> Run {
     )
   })
 
-  var planted = 0, workdays: Workdays = 0
-  grown = forest.grow(study, layout, luck, last_year, (_, record) => {
-    planted += record.work.planted.size
-    workdays += record.work.workdays
-  })
-
+  grown = forest.grow(study, layout, luck, last_year, (_, _) => {})
   successors = count_successors(study.species, grown.stand.trees)
   Run {
     luck,
     successors,
     replaced: count_replaced(count_old(study), successors),
     canopy_ha: canopy_hectares(study, grown.stand.trees),
-    planted,
-    workdays,
+    planted: grown.planted,
+    workdays: grown.workdays,
   }
 }
 
@@ -122,6 +120,8 @@ pub fn count_old(study: Study) -> List<Int> {
 }
 
 fn count_replaced(old_trees: [Int], successors: [Int]) -> Int {
+  claim result == range_list(0, old_trees.size).sum(id => min(old_trees[id], successors[id]))
+
   var replaced = 0
   for id, count in old_trees { replaced += min(count, successors[id]) }
   replaced

@@ -11,6 +11,7 @@ sed -n 5p comparison | grep -q '^wide-wall '
 "$PROGRAM" report "$example" --runs 2 > report.html
 test "$(grep -c '<figure>' report.html)" = 19
 "$PROGRAM" map "$example" wall --year 50 | grep -q '#.*N.*#'
+test "$("$PROGRAM" map "$example" wall --year 99)" != "$("$PROGRAM" map "$example" wall)"
 
 # Output that can't be written exits with 3.
 if [ -w /dev/full ]; then
