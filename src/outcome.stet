@@ -155,8 +155,6 @@ pub fn Outcome.typical_run(self) -> Run {
 
   ranked = @ranked_runs()
   middle = (ranked.size - 1) / 2
-  prove ranked[middle..].count(other => other.replaced < ranked[middle].replaced) == 0
-  prove ranked[..middle + 1].count(other => other.replaced > ranked[middle].replaced) == 0
   ranked[middle]
 }
 

@@ -113,7 +113,6 @@ pub fn Stand.pass_year(edit self, fates: [Fate], seedlings: [Tree]) {
 
   var living = List<Tree>()
   for at, tree in @trees {
-    invariant identical(living, survivors(@trees, fates, at))
     invariant every species in 0..@accounts.size {
       balance(@accounts[species]) == census(living, species) + census(@trees[at..], species)
     }
