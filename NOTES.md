@@ -5,16 +5,23 @@
   dry highland forest, but aren't fitted to field data. A forester should look them over.
 - The spec doesn't say what a successor is. Here it's a tree that wasn't yet an adult at the survey,
   and is a living adult in year 100.
+- The spec doesn't say what blocks an entrance. Here a wall mustn't cut any way that's drawn on public
+  ground, and each entrance has to lead inside it. A separate patch of forest that no entrance or path
+  leads into is walled with no gate, even if the church is in it. Should such a map be refused?
+- A species that's planted but wasn't in the survey is never named as having no successors, since it has
+  no trees to succeed. Its count is still in the table of successors.
 
 ## Rules that must always hold
 1. Nothing is planted on a path, a grave or a gathering place.
-2. No wall or planted tree blocks an entrance.
+2. No wall or planted tree blocks an entrance, and no wall cuts a drawn way on from one to the church.
 3. No plan removes a living tree.
 4. For each species, every year, the trees at the start plus those seeded and planted, less those that
    died, are exactly the trees at the end.
 5. No year's planting uses more seedlings of a species than the parish offered for that year.
 6. No year's walling, watering and planting together use more workdays than the parish offered.
 7. A species that's left with no successors is named.
+8. The walling, watering and planting that are done are exactly those that the books pay for.
+9. The comparison's totals are those of the runs' year-by-year books.
 
 ## Other rules that a user would notice
 - Planting goes to the brightest, most sheltered squares first, one seedling to a square. It skips a
@@ -32,7 +39,8 @@
 - The land beyond the map is taken to be treeless, and seed that falls there is lost.
 - Every plan meets the same dry years in the same run.
 - Plans that replace the same share of the old trees are ranked by fewer workdays.
-- The report maps each plan's middle run. The terminal map draws a wall on the squares just outside it.
+- The report maps each plan's middle run, or the worse of the two middle ones.
+- The terminal map draws a wall on the squares just outside it.
 - A survey with no adult tree is refused, since there's no old canopy to replace.
 - Figures that no tree could have are refused as being in the wrong unit: heights and crowns over 150 m,
   ages over 10,000, growth outside 1 to 1,000 cm, over 1,000 seedlings a year, a spread over 10 km, and

@@ -41,7 +41,8 @@ Copy `example/`, and edit its four files.
 | `=` path | `E` entrance to the forest | `+` grave | `G` gathering place |
 
 Draw a path from each entrance to the edge of the map, joined side to side, so that a wall knows where
-to leave a gate. Draw an inner gate or a church door as path.
+to leave a gate. Draw an inner gate or a church door as path. Draw the way on to the church too, if it
+leaves the forest: a wall has gates only for entrances and for public ground that crosses it.
 
 **trees.csv** has a row for each tree: `species`, `east_m` and `south_m` from the map's north-west
 corner, `height_m`, and `age` if it's known. A missing age is estimated from the height.
@@ -82,19 +83,45 @@ The rates, in src/nature.stet, aren't fitted to field data. Use the results to c
 as a forecast.
 
 ## What's proved, and what's tested
-Proved, for any map, offer and plan once they've been read:
-- Seedlings are planted only on forest or pasture, so never on a path, a grave or a gathering place, and
-  never in a square that shares a side with an entrance.
-- No section of a wall's line touches an entrance, runs between two squares of path or gathering place,
-  or closes one off at the edge of the map.
-- Carrying out a year's work leaves every living tree as it was. (The build also refuses any code but
-  nature's that would kill a tree.)
-- Each species' account for a year starts at the number of its living trees, and after adding those
-  seeded and planted and taking away the deaths, ends at the number then living.
-- A year's planting uses no more seedlings of a species than were offered for that year, and its
-  walling, watering and planting together cost no more workdays than were offered.
-- A surveyed species is on a plan's list of losses exactly when some run counted no successor for it.
+The proofs hold for any map, offer and plan once they've been read, in any run that finishes. They stop
+at the figures that are handed over to be printed or drawn.
 
-Only tested: reading the files; that an entrance's path reaches the edge of the map, so that it can be
-walked to past any wall; that volunteers do all the work that they can; growth, shade, deaths and seed
-fall; counting successors and ranking the plans; and all that's printed or drawn.
+**The ground**
+- Seedlings are planted only on forest or pasture, so never on a path, a grave or a gathering place, and
+  never in a square that shares a side with an entrance. Wild ones come up only on forest or pasture too.
+- No section of a wall touches an entrance, runs between two squares of public ground (path, gathering
+  place, grave or church), or closes one off at the edge of the map. So a way that's drawn on public
+  ground stays open. It's only tested that each entrance has such a way from outside, that one which
+  stands back from the wall gets a gate, and that the wall goes all the way round.
+
+**The trees**
+- A year's work leaves every living tree as it was, and adds just the seedlings in that year's record.
+  Only nature then changes them. (The build also refuses any code but nature's that would kill a tree.)
+- Each species' account for a year starts at the number of its living trees, and after adding those
+  seeded and planted and taking away the deaths, ends at the number then living. The first year starts
+  from the survey, and each later one from what the last left. The cause of each death is only tested.
+
+**The work**
+- A year's planting uses no more seedlings of a species than were offered for that year, and its
+  walling, watering and planting together cost no more workdays than were offered. Each year comes once,
+  no year has two offers, and no two species share a name.
+- The work that's done is the work that's paid for. The wall starts unbuilt, and gains exactly the
+  sections in each year's record. The trees that count as watered are exactly those in the record, and
+  each is a different planted seedling under 2 m. What a wall or water does for a tree is only tested,
+  and so is that volunteers do all the work that they can, in the order and the years that they should.
+
+**The comparison**
+- Every plan is compared, over the same numbered runs. A run's seedlings and workdays are the sums of
+  its hundred yearly records, and its successors and replaced trees are counted as defined above.
+- No plan is ranked below one that replaces fewer old trees, or as many for more workdays.
+- A surveyed species is on a plan's list of losses exactly when some run left it no successor, with the
+  number of such runs.
+- The run that the report grows for a plan's maps is a middle one: no more than half of the plan's runs
+  did worse, and no more than half did better.
+
+**Also only tested:** reading the files; which of the allowed squares and species are planted; growth,
+shade, deaths and seed fall; the canopy's area; the averages; and all that's printed or drawn, including
+that the comparison's totals agree with the printed books.
+
+**Checked as it runs:** indexes and arithmetic that the compiler couldn't prove safe. It isn't proved
+that the program never stops on one, though tests try damaged files and the most extreme figures.
