@@ -17,6 +17,11 @@ test "a tree is shaded only by taller ones, in whatever order they're listed" {
   expect canopy.floor_light.at(Square { column: 4, row: 4 }) == light[0]
 }
 
+test "of two trees that are surveyed at the same height, the first doesn't shade the second" {
+  trees = [tree(weira, 4, 4, 15.0), tree(bisana, 4, 4, 15.0)]
+  expect measure(forest_site(9), two_species(), trees).1 == [1.0, 1.0]
+}
+
 test "a crown covers the area of its circle" {
   height_m = each(4.0, 8.0, 12.0, 16.0, 20.0)
   covered = cover(forest_site(9), two_species(), [tree(weira, 4, 4, height_m)], _ => true)
