@@ -22,6 +22,26 @@ test "of two trees that are surveyed at the same height, the first doesn't shade
   expect measure(forest_site(9), two_species(), trees).1 == [1.0, 1.0]
 }
 
+type Place = Int where 0 <= it < 3
+
+// There are few heights, so that most stands have ties.
+type Storey = Int where 0 <= it < 4
+
+test "in any stand, a tree gets the light that would reach the ground under just the taller ones" (
+  drawn: List<(Bool, Place, Place, Storey)>,
+) {
+  site = forest_site(3)
+  trees = drawn.map(((is_weira, column, row, storey)) => {
+    tree(if is_weira { weira } else { bisana }, column, row, [0.5, 2.0, 9.0, 15.0][storey])
+  })
+
+  (_, light) = measure(site, two_species(), trees)
+  for at, shaded in trees {
+    taller = trees.filter(other => other.height_m > shaded.height_m)
+    expect is_close(light[at], measure(site, two_species(), taller).0.floor_light.at(shaded.square))
+  }
+}
+
 test "a crown covers the area of its circle" {
   height_m = each(4.0, 8.0, 12.0, 16.0, 20.0)
   covered = cover(forest_site(9), two_species(), [tree(weira, 4, 4, height_m)], _ => true)
