@@ -36,6 +36,7 @@
 - A whole wall stops 92% of the grazing inside it. One with a tenth missing stops under half of that.
 - Wild seedlings come up only on forest and pasture, at most four to a square. Surveyed trees may stand
   on any ground.
+- Trees of exactly the same height don't shade each other.
 - The land beyond the map is taken to be treeless, and seed that falls there is lost.
 - Every plan meets the same dry years in the same run.
 - Plans that replace the same share of the old trees are ranked by fewer workdays.

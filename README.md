@@ -14,12 +14,12 @@ Build it with `stet build`, and then try it on `example/`, an invented parish wi
 The comparison begins:
 
     Plan              Old trees replaced  Worst to best  Canopy ha  Planted  Workdays
-    wide-wall                        93%     91% to 98%       2.04      699      3436
-    wall                             85%     79% to 92%       1.41        0      1474
-    wall-plant                       80%     73% to 87%       1.46      733      1635
-    wall-plant-water                 78%     73% to 82%       1.45      582      2821
-    plant                            36%     28% to 47%       0.78     1380      1823
-    no-action                        19%     12% to 30%       0.54        0         0
+    wide-wall                        92%     89% to 96%       2.04      699      3411
+    wall                             85%     80% to 92%       1.42        0      1497
+    wall-plant                       81%     75% to 84%       1.46      742      1678
+    wall-plant-water                 78%     73% to 85%       1.45      593      2835
+    plant                            36%     29% to 45%       0.77     1380      1821
+    no-action                        19%      8% to 30%       0.53        0         0
 
 An **old tree** was an adult at the survey. A **successor** wasn't, and is a living adult in year 100.
 An old tree is **replaced** only by a successor of its own species, one for one, so planting that

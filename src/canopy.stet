@@ -24,13 +24,18 @@ pub data Canopy {
 pub fn measure(site: Site, all_species: [Species], trees: [Tree]) -> (Canopy, List<F64>) {
   var light = site.map.map_squares(_ => 1.0), open_sky = site.map.map_squares(_ => 1.0)
   var tree_light = List.filled(trees.size, 1.0)
-  for at in tallest_first(trees) {
-    tree = trees[at]
-    tree_light[at] = light.at(tree.square)
-    each_under_crown(site, all_species[tree.species], tree, (square, share) => {
-      light.at(square) *= 1.0 - crown_opacity * share
-      open_sky.at(square) *= 1.0 - share
-    })
+  order = tallest_first(trees)
+
+  // Trees of one height all get their light before any of them casts its shade.
+  for storey in order.chunks_by(at => trees[at].height_m) {
+    for at in storey { tree_light[at] = light.at(trees[at].square) }
+    for at in storey {
+      tree = trees[at]
+      each_under_crown(site, all_species[tree.species], tree, (square, share) => {
+        light.at(square) *= 1.0 - crown_opacity * share
+        open_sky.at(square) *= 1.0 - share
+      })
+    }
   }
 
   for at, tree in trees {
