@@ -145,6 +145,27 @@ test "an entrance that stands back from the forest gets a gate where its path me
   expect gates_on("...fff\n===fCf\n...fff") == []
 }
 
+test "an entrance's path to the church isn't walled off because it passes a smaller patch" {
+  way_in = ((5, 1), (6, 1))
+  expect gates_on("..f...fff\n=E====fCf\n......fff").has(way_in)
+  expect gates_on(".f....fff\n=E====fCf\n.f....fff").has(way_in)
+}
+
+test "an entrance's path isn't walled off because the road outside leads to another gate" {
+  map = """
+    =======..
+    =.....=..
+    =...ff=ff
+    =E==ffCff
+    ....fffff
+    """
+  expect gates_on(map).has(((3, 3), (4, 3)))
+}
+
+test "a church isn't shut in because no entrance leads to its patch" {
+  expect gates_on("=Ef..fff\n..f..fCf\n.....fff").has(((4, 0), (5, 0)))
+}
+
 test "on any map, every entrance still leads inside the wall" {
   var outside = 0
   each_random_line((land, line) => {
