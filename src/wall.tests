@@ -58,14 +58,13 @@ fn can_walk_to(site: Site, line: Line, goal: Square) -> Bool {
   false
 }
 
-// Visits those of 3,000 random maps that can be read, each with a wall at a random setback.
+// Visits those of 6,000 random maps that can be read, each with a wall at a random setback. The
+// later half have little forest, so that it's in patches, with entrances standing back from them.
 fn each_random_line(visit: fn(Site, Line)) {
   var rng = random.new(1)
-  for _ in 0..3000 {
-    map = List.filled_by(
-      6,
-      _ => List.filled_by(6, _ => "ffff..x====G+CE"[rng.below(15)]).into_text() else "",
-    )
+  for count in 0..6000 {
+    symbols = if count < 3000 { "ffff..x====G+CE" } else { "ff....x======CE" }
+    map = List.filled_by(6, _ => List.filled_by(6, _ => symbols[rng.below(15)]).into_text() else "")
     land = site.read(map.join("\n")) catch _ { continue }
     visit(land, Line.around(land, rng.below(15)))
   }
@@ -176,6 +175,50 @@ test "on any map, every entrance still leads inside the wall" {
   })
 
   expect outside > 100
+}
+
+// The squares that are inside the same stretch of wall as `inside`.
+fn patch_of(site: Site, line: Line, inside: Square) -> Set<Square> {
+  walk_from(site, inside, line.sections + line.gates, "f.x=EG+C")
+}
+
+test "on any map, each path from an entrance leads into every patch whose wall it comes up to" {
+  var meetings = 0
+  each_random_line((land, line) => {
+    for entrance in squares_of(land, :entrance) {
+      for start in entrance.neighbours() {
+        if land.ground(start) is not some(:path | :gathering | :grave | :church) { continue }
+        path = walk_from(land, start, [], "=G+C")
+        for side in line.sections.filter(side => path.has(side.outside)) {
+          patch = patch_of(land, line, side.inside)
+          expect patch.has(entrance) or line.gates.any(gate => {
+            patch.has(gate.inside) and (gate.outside == entrance or path.has(gate.outside))
+          })
+
+          meetings += 1
+        }
+      }
+    }
+  })
+
+  expect meetings > 1000
+}
+
+test "on any map, the wall shuts nothing in" {
+  each_random_line((land, line) => {
+    var reached = Set<Square>()
+    for inside in land.map.squares() {
+      is_open = inside.neighbours().any(outside => {
+        land.ground(outside) is none and not line.sections.has(Side { inside, outside })
+      })
+
+      if is_open and not reached.has(inside) {
+        reached.add_all(walk_from(land, inside, line.sections, "f.x=EG+C"))
+      }
+    }
+
+    expect reached.size == land.map.squares().size
+  })
 }
 
 test "on any map, the line goes all the way round, with no gate that nobody needs" {
