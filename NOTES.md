@@ -6,14 +6,15 @@
 - The spec doesn't say what a successor is. Here it's a tree that wasn't yet an adult at the survey,
   and is a living adult in year 100.
 - The spec doesn't say what blocks an entrance. Here a wall mustn't cut any way that's drawn on public
-  ground, and each entrance has to lead inside it. A separate patch of forest that no entrance or path
-  leads into is walled with no gate, even if the church is in it. Should such a map be refused?
+  ground, and each entrance has to lead inside it. A patch of forest that no entrance leads into is given
+  a gate at a place that the program chooses. Should such a map be refused instead?
 - A species that's planted but wasn't in the survey is never named as having no successors, since it has
   no trees to succeed. Its count is still in the table of successors.
 
 ## Rules that must always hold
 1. Nothing is planted on a path, a grave or a gathering place.
 2. No wall or planted tree blocks an entrance, and no wall cuts a drawn way on from one to the church.
+   No wall shuts in any ground without a gate.
 3. No plan removes a living tree.
 4. For each species, every year, the trees at the start plus those seeded and planted, less those that
    died, are exactly the trees at the end.
@@ -30,9 +31,12 @@
 - A plan that waters plants only what it can water that year. When workdays are short, the youngest are
   watered first, and watering stops once a tree reaches 2 m.
 - A wall runs along the sides of squares, in sections of 5 m, so a curved one is costed as a staircase.
-  Gates cost nothing. A path that ends at the forest's edge with no entrance gets no gate.
-- An entrance that stands back from the wall, with no path of its own through it, gets one gate: at the
-  nearest place where its paths meet the wall, or in the nearest section if they don't.
+  Gates cost nothing. A forest that's in separate patches gets a wall around each.
+- Each path from an entrance gets a gate into each patch whose wall it comes up to, at the nearest place,
+  unless it already leads in. If none of its paths meets a wall, an entrance that stands back gets a gate
+  in the nearest section.
+- A patch that would have no gate gets one, on a path if one meets it, and as near an entrance as it can be.
+  Otherwise a path that ends at the forest's edge with no entrance gets no gate.
 - A whole wall stops 92% of the grazing inside it. One with a tenth missing stops under half of that.
 - Wild seedlings come up only on forest and pasture, at most four to a square. Surveyed trees may stand
   on any ground.

@@ -42,7 +42,8 @@ Copy `example/`, and edit its four files.
 
 Draw a path from each entrance to the edge of the map, joined side to side, so that a wall knows where
 to leave a gate. Draw an inner gate or a church door as path. Draw the way on to the church too, if it
-leaves the forest: a wall has gates only for entrances and for public ground that crosses it.
+leaves the forest: a wall has gates for entrances and their paths, for public ground that crosses it, and
+otherwise only so that no patch of forest is shut in.
 
 **trees.csv** has a row for each tree: `species`, `east_m` and `south_m` from the map's north-west
 corner, `height_m`, and `age` if it's known. A missing age is estimated from the height.
@@ -91,8 +92,8 @@ at the figures that are handed over to be printed or drawn.
   never in a square that shares a side with an entrance. Wild ones come up only on forest or pasture too.
 - No section of a wall touches an entrance, runs between two squares of public ground (path, gathering
   place, grave or church), or closes one off at the edge of the map. So a way that's drawn on public
-  ground stays open. It's only tested that each entrance has such a way from outside, that one which
-  stands back from the wall gets a gate, and that the wall goes all the way round.
+  ground stays open. It's only tested that each entrance has such a way from outside, that its paths
+  get a gate where they end at the wall, that nothing is shut in, and that the wall goes all the way round.
 
 **The trees**
 - A year's work leaves every living tree as it was, and adds just the seedlings in that year's record.

@@ -84,3 +84,22 @@ pub fn Grid.reached_from(
 
   reached
 }
+
+// Numbers the patches that the marked squares form, joined side to side, from 0 in reading order.
+pub fn number_patches(is_marked: Grid<Bool>) -> Grid<Size?> {
+  var patches: Grid<Size?> = is_marked.map_squares(_ => none), count: Size = 0
+  for first in is_marked.squares() {
+    if not is_marked.at(first) or patches.at(first) is not none { continue }
+    var waiting: List<Square> = [first]
+    while waiting.pop() is some(square) {
+      if is_marked.has(square) and is_marked.at(square) and patches.at(square) is none {
+        patches.at(square) = count
+        waiting.extend(square.neighbours())
+      }
+    }
+
+    count += 1
+  }
+
+  patches
+}

@@ -20,14 +20,13 @@ pub fn Line.around(site: Site, setback_m: Int) -> Line {
 
   encloses = enclosure(site, setback_m)
   sides = outline(encloses)
-  var sections = sides.filter(side => not needs_gate(site, side))
-  var gates = sides.filter(side => needs_gate(site, side))
-  for square in site.map.squares() {
-    if site.map.at(square) is not :entrance or encloses.at(square) { continue }
-    if missing_gate(site, square, sections, gates) is some(at) { gates.push(sections.remove(at)) }
+  patches = grid.number_patches(encloses)
+  opened = ways_in(site, encloses, sides.group_by(side => patches.at(side.inside)).values())
+  Line {
+    encloses,
+    sections: sides.filter(side => not (needs_gate(site, side) or opened.has(side))),
+    gates: sides.filter(side => needs_gate(site, side) or opened.has(side)),
   }
-
-  Line { encloses, sections, gates }
 }
 
 // Whether a wall between these squares would touch an entrance, or stop someone who's walking on
@@ -49,24 +48,62 @@ fn needs_gate(site: Site, side: Side) -> Bool {
   inside is :entrance or outside is :entrance or (inside.is_public and outside.is_public)
 }
 
-// An entrance may stand back from the wall. If the public ground that joins it leads to no gate,
-// this finds the section to open: the nearest one on that ground, or else the nearest of all.
-fn missing_gate(site: Site, entrance: Square, sections: [Side], gates: [Side]) -> Size? {
-  reached = site.map.reached_from([entrance], square => is_open_to(site, entrance, square))
-  way = Set.of(site.map.squares().filter(at => reached.at(at) and is_open_to(site, entrance, at)))
-  if gates.any(
-    gate => gate.outside == entrance or (way.has(gate.outside) and way.has(gate.inside))
-  ) {
-    return none
+// The sides around one patch of enclosed ground. A forest that's in patches has a ring for each.
+type Ring = List<Side>
+
+// The sides to leave open, so that every entrance leads in, and no patch is shut in.
+fn ways_in(site: Site, encloses: Grid<Bool>, rings: [Ring]) -> Set<Side> {
+  entrances = site.map.squares().filter(square => site.map.at(square) is :entrance)
+  walled = rings.flat_map(ring => ring.filter(side => not needs_gate(site, side)))
+  var opened = Set<Side>()
+  for entrance in entrances {
+    by_path = ways_in_by_path(site, entrance, rings)
+    opened.extend(by_path)
+    if by_path.is_empty() and not encloses.at(entrance) {
+      if walled.min_by(side => entrance.metres_to(side.outside)) is some(side) { opened.add(side) }
+    }
   }
 
-  sections.find_min_by(side => (not way.has(side.outside), entrance.metres_to(side.outside)))
+  for ring in rings {
+    if ring.any(side => needs_gate(site, side) or opened.has(side)) { continue }
+    handiest = ring.min_by(side => {
+      is_on_path = site.ground(side.outside)?.is_public else false
+      (not is_on_path, entrances.map(entrance => entrance.metres_to(side.outside)).min() else 0.0)
+    })
+
+    opened.add(handiest else panic("a patch has sides"))
+  }
+
+  opened
 }
 
-// A way that leads in through another entrance doesn't count.
-fn is_open_to(site: Site, entrance: Square, square: Square) -> Bool {
-  ground = site.map.at(square)
-  square == entrance or (ground.is_public and ground is not :entrance)
+// For each path from the entrance and each ring that it comes up to, the side where it goes in: one
+// that needs a gate anyway, or else the nearest. The paths are taken one by one, or a gate on the
+// road outside would do for the path that leads on. Another entrance's way in doesn't count.
+fn ways_in_by_path(site: Site, entrance: Square, rings: [Ring]) -> List<Side> {
+  var ways = List<Side>()
+  for start in entrance.neighbours() {
+    reached = site.map.reached_from([start], square => is_path(site, square))
+    for ring in rings {
+      met = ring.filter(side => {
+        is_on_path = is_path(site, side.outside) and reached.at(side.outside)
+        side.outside == entrance
+          or (is_on_path and (side.inside == entrance or site.map.at(side.inside) is not :entrance))
+      })
+
+      if met.min_by(side => (not needs_gate(site, side), entrance.metres_to(side.outside)))
+          is some(side) {
+        ways.push(side)
+      }
+    }
+  }
+
+  ways
+}
+
+// Any public ground serves as a path, as far as the next entrance.
+fn is_path(site: Site, square: Square) -> Bool {
+  site.ground(square) is some(ground) and ground.is_public and ground is not :entrance
 }
 
 // A clearing that's surrounded is enclosed too, and gets no wall of its own.

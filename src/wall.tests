@@ -138,10 +138,15 @@ test "an entrance that stands back from the forest gets a gate where its path me
 
   // It doesn't have to share another entrance's gate.
   expect gates_on("===Eff\n=..fCf\n=E=fff").has(((2, 2), (3, 2)))
+  expect gates_on("===Eff\n=..fCf\n=E.fff").has(((2, 2), (3, 2)))
 
-  // A path that already leads in needs no other, and one with no entrance gets none.
+  // A path that already leads in needs no other.
   expect gates_on("...fff\n=E==Cf\n...fff") == [((2, 1), (3, 1))]
-  expect gates_on("...fff\n===fCf\n...fff") == []
+}
+
+test "a path with no entrance gets a gate only if its patch would have none" {
+  expect gates_on("...fff\n===fCf\n...fff") == [((2, 1), (3, 1))]
+  expect gates_on("...fff\n===fCE\n...fff") == [((6, 1), (5, 1))]
 }
 
 test "an entrance's path to the church isn't walled off because it passes a smaller patch" {
@@ -235,17 +240,27 @@ test "on any map, the line goes all the way round, with no gate that nobody need
 
     expect line.sections.size + line.gates.size == boundary
 
-    // A gate is at an entrance or on public ground, but for one to an entrance that stands back.
-    others = line.gates.count(gate => {
+    // A gate is at an entrance or on public ground, but for a patch's only one, and one for each
+    // path of an entrance that stands back from the patch.
+    others = line.gates.filter(gate => {
       ends = [gate.inside, gate.outside].filter_map(square => land.ground(square))
       not ends.has(:entrance) and ends.any(ground => ground is :forest | :pasture | :field)
     })
 
-    expect others <= squares_of(land, :entrance).count(entrance => {
-      not line.encloses.at(entrance) and entrance.neighbours().all(next => {
-        land.ground(next) is none | some(:entrance) or not line.encloses.at(next)
+    for other in others {
+      patch = patch_of(land, line, other.inside)
+      if line.gates.count(gate => patch.has(gate.inside)) == 1 { continue }
+      paths = squares_of(land, :entrance).sum(entrance => {
+        around = entrance.neighbours()
+        if patch.has(entrance) or around.any(next => patch.has(next)) { return 0 }
+        max(
+          1,
+          around.count(next => land.ground(next) is some(:path | :gathering | :grave | :church)),
+        )
       })
-    })
+
+      expect others.count(gate => patch.has(gate.inside)) <= paths
+    }
   })
 }
 
