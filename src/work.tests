@@ -73,3 +73,12 @@ test "a wall is set back as far as its plan says" {
   layout = Layout.new(sample, Plan { name: "any", wall: Walling { setback_m } })
   expect layout.line == Line.around(sample.site, setback_m)
 }
+
+test "nothing is planted in the gateway of an entrance that stands back from the forest" {
+  sample = Study { ..small_study(), site: samples.site_of("....fff\n=E==fCf\n....fff") }
+  var offer = Offer { from_year: 1, to_year: 1, workdays: 99 }
+  offer.seedlings["weira"] = 99
+  planted = schedule(sample, Layout.new(sample, everything), 1, offer, [], 0).planted
+  expect not planted.any(seedling => seedling.square == Square { column: 4, row: 1 })
+  expect planted.size == 7
+}
