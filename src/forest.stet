@@ -6,7 +6,7 @@ import ./parish { Workdays, Year }
 import ./stand { Account, Stand, balance, census }
 import ./study { Study }
 import ./wall { Side, Wall }
-import ./work { Layout, Work, keeps_the_rules, waters_planted_seedlings }
+import ./work { Layout, Work, is_in_gateway, keeps_the_rules, waters_planted_seedlings }
 
 pub type RunNumber = u32 where it >= 1, "must be at least 1"
 
@@ -43,6 +43,7 @@ fn Forest.step(edit self, study: Study, layout: Layout, year: Year) -> Record {
   claim result.year == year and work.schedule.calls.size == 1
   claim last work.schedule returned jobs and identical(jobs, result.work)
   claim keeps_the_rules(study, study.parish.offer_in(year), result.work)
+  claim every seedling in result.work.planted { not is_in_gateway(layout.line, seedling.square) }
   claim @planted == old @planted + result.work.planted.size
   claim @workdays.units == old @workdays.units + result.work.workdays.units
 

@@ -61,6 +61,7 @@ pub fn choose(
   require limit >= 0
   claim result.size <= limit
   claim every seedling in result { is_well_placed(study.site, seedling) }
+  claim every seedling in result { land.has(seedling.square) }
   claim every seedling in result { is_planted_seedling(seedling) }
   claim is_within_stock(study, offer, result)
 

@@ -10,6 +10,13 @@ import ./wall { Line, bars_the_way }
 
 // A plan, marked out on the ground.
 pub type Layout { pub readonly plan: Plan, pub readonly line: Line?, planting_land: List<Square> }
+  claim every square in @planting_land { not is_in_gateway(@line, square) }
+
+// Whether a tree on this square would stand right before or behind a gate.
+pub spec fn is_in_gateway(line: Line?, square: Square) -> Bool {
+  line is some(marked)
+    and any gate in marked.gates { square == gate.inside or square == gate.outside }
+}
 
 pub fn Layout.new(study: Study, plan: Plan) -> Layout {
   claim identical(result.plan, plan) and (result.line is none) == (plan.wall is none)
@@ -66,6 +73,7 @@ pub fn schedule(
   missing_sections: Size,
 ) -> Work {
   claim keeps_the_rules(study, offer, result)
+  claim every seedling in result.planted { not is_in_gateway(layout.line, seedling.square) }
   claim waters_planted_seedlings(trees, result)
 
   costs = study.parish.workdays_for
