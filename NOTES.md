@@ -14,7 +14,7 @@
 ## Rules that must always hold
 1. Nothing is planted on a path, a grave or a gathering place.
 2. No wall or planted tree blocks an entrance, and no wall cuts a drawn way on from one to the church.
-   No wall shuts in any ground without a gate.
+   No wall shuts in any ground without a gate, and nothing is planted in a gateway.
 3. No plan removes a living tree.
 4. For each species, every year, the trees at the start plus those seeded and planted, less those that
    died, are exactly the trees at the end.

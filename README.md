@@ -89,7 +89,8 @@ at the figures that are handed over to be printed or drawn.
 
 **The ground**
 - Seedlings are planted only on forest or pasture, so never on a path, a grave or a gathering place, and
-  never in a square that shares a side with an entrance. Wild ones come up only on forest or pasture too.
+  never in a square that shares a side with an entrance, or on either side of a gate in the plan's wall.
+  Wild ones come up only on forest or pasture too.
 - No section of a wall touches an entrance, runs between two squares of public ground (path, gathering
   place, grave or church), or closes one off at the edge of the map. So a way that's drawn on public
   ground stays open. It's only tested that each entrance has such a way from outside, that its paths

@@ -6,7 +6,7 @@ import ./parish { Costs, Offer, Plan, Workdays, Year }
 import ./planting { is_planted_seedling, is_well_placed, is_within_stock }
 import ./stand { Tree }
 import ./study { Study }
-import ./wall { Line, bars_the_way }
+import ./wall { Line, Side, bars_the_way }
 
 // A plan, marked out on the ground.
 pub type Layout { pub readonly plan: Plan, pub readonly line: Line?, planting_land: List<Square> }
@@ -25,7 +25,10 @@ pub fn Layout.new(study: Study, plan: Plan) -> Layout {
   }
 
   line = plan.wall.map(walling => Line.around(study.site, walling.setback_m))
-  planting_land = plan.planting.map(wish => planting.land_in(wish.zone, study.site, line)) else []
+  land = plan.planting.map(wish => planting.land_in(wish.zone, study.site, line)) else []
+  gates: [Side] = if line is some(marked) { marked.gates } else { [] }
+  planting_land =
+    land.filter(square => gates.all(gate => square != gate.inside and square != gate.outside))
   Layout { plan, line, planting_land }
 }
 
