@@ -159,6 +159,18 @@ test "a whole wall shelters exactly the squares that it encloses" {
   }
 }
 
+test "a patch that's wholly walled is sheltered, and one with no wall yet isn't" {
+  sample = Study { ..small_study(), site: samples.site_of("fff\nfff\n...\n.f.") }
+  layout = Layout.new(sample, Plan { name: "any", wall: Walling {} })
+
+  // The northern patch has nine sections, which are built first, and the southern one has three.
+  var wall = Wall.unbuilt(12)
+  wall.build(9)
+  risks = grazing(sample, layout, wall)
+  expect [0, 3].map(row => risks.at(grid.Square { column: 1, row }).to_fixed(3))
+    == ["0.076", "0.950"]
+}
+
 test "the share of dry years is the parish's" {
   var sample = small_study()
   percent = each(0, 100)
