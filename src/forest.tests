@@ -1,5 +1,7 @@
+import ./grid { Square }
 import ./parish { Offer, Plan, Planting, Walling, Workdays, Zone }
 import ./samples { bisana, small_study, tree, weira }
+import ./wall { Line }
 
 fn records(sample: Study, plan: Plan, luck: Luck) -> List<Record> {
   var all = List<Record>()
@@ -81,7 +83,7 @@ test "every plan meets the same dry years" {
 test "a wall lessens the grazing inside it, once it's built" {
   sample = small_study()
   layout = Layout.new(sample, sample.parish.plans[2])
-  (inside, outside) = (grid.Square { column: 3, row: 5 }, grid.Square { column: 0, row: 0 })
+  (inside, outside) = (Square { column: 3, row: 5 }, Square { column: 0, row: 0 })
   grazing_after = [0, 10].map(years => {
     grazing(
       sample,
@@ -167,8 +169,45 @@ test "a patch that's wholly walled is sheltered, and one with no wall yet isn't"
   var wall = Wall.unbuilt(12)
   wall.build(9)
   risks = grazing(sample, layout, wall)
-  expect [0, 3].map(row => risks.at(grid.Square { column: 1, row }).to_fixed(3))
-    == ["0.076", "0.950"]
+  expect [0, 3].map(row => risks.at(Square { column: 1, row }).to_fixed(3)) == ["0.076", "0.950"]
+}
+
+// The squares that can be walked to from `start` without crossing the line, even at a gate.
+fn patch_of(line: Line, start: Square) -> Set<Square> {
+  var seen = Set<Square>(), waiting: List<Square> = [start]
+  while waiting.pop() is some(here) {
+    if not seen.add(here) { continue }
+    for next in here.neighbours() {
+      side = Side { inside: here, outside: next }
+      if not line.sections.has(side) and not line.gates.has(side) { waiting.push(next) }
+    }
+  }
+
+  seen
+}
+
+test "on any map, a square's shelter comes from the wall around it, and no other" (seed: Int) {
+  var rng = random.new(seed)
+  rows = List.filled_by(6, _ => List.filled_by(6, _ => "ff....x="[rng.below(8)]).utf8_lossy())
+  sample = Study { ..small_study(), site: samples.site_of(rows.join("\n") + "\n.....f") }
+  layout = Layout.new(sample, Plan { name: "any", wall: Walling { setback_m: rng.below(8) } })
+  line = layout.line else panic("the plan has a wall")
+  var wall = Wall.unbuilt(line.sections.size)
+  wall.build(line.sections.size)
+  wall.crumble(10, edit rng)
+
+  risks = grazing(sample, layout, wall)
+  for square in risks.squares() {
+    patch = if line.encloses.at(square) { patch_of(line, square) } else { Set<Square>() }
+    var sections = 0.0, standing = 0.0
+    for at, side in line.sections {
+      if patch.has(side.inside) { sections += 1.0 }
+      if patch.has(side.inside) and wall.is_standing[at] { standing += 1.0 }
+    }
+
+    stopped = if sections == 0.0 { 0.0 } else { 0.92 * (standing / sections).powi(8) }
+    expect (risks.at(square) - 0.95 * (1.0 - stopped)).abs() < 1e-9
+  }
 }
 
 test "the share of dry years is the parish's" {
