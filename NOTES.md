@@ -38,6 +38,7 @@
 - A patch that would have no gate gets one, on a path if one meets it, and as near an entrance as it can be.
   Otherwise a path that ends at the forest's edge with no entrance gets no gate.
 - A whole wall stops 92% of the grazing inside it. One with a tenth missing stops under half of that.
+  Each patch is sheltered by its own wall alone. Sections are built and mended from north to south.
 - Wild seedlings come up only on forest and pasture, at most four to a square. Surveyed trees may stand
   on any ground.
 - Trees of exactly the same height don't shade each other.

@@ -125,11 +125,10 @@ pub fn Forest.standing_sections(self, layout: Layout) -> List<Side> {
 }
 
 fn grazing(study: Study, layout: Layout, wall: Wall) -> Grid<F64> {
-  outside = study.parish.grazing_percent / 100.0
-  inside = outside * (1.0 - wall.protection())
-  study.site.map.map_squares(square => {
-    if layout.line?.encloses.at(square) == true { inside } else { outside }
-  })
+  in_the_open = study.parish.grazing_percent / 100.0
+  line = layout.line else return study.site.map.map_squares(_ => in_the_open)
+  protection = wall.protection(line)
+  protection.map_squares(square => in_the_open * (1.0 - protection.at(square)))
 }
 
 // Whether this is the forest as the latest year left it, or before any year, as it was surveyed.

@@ -12,6 +12,7 @@ pub type Line {
   pub readonly encloses: Grid<Bool>,
   pub readonly sections: List<Side>,
   pub readonly gates: List<Side>,
+  patches: Grid<Size?>,  // which patch each enclosed square is in
 }
 
 // Surrounds the forest, and the pasture that's within `setback_m` of it.
@@ -24,6 +25,7 @@ pub fn Line.around(site: Site, setback_m: Int) -> Line {
   opened = ways_in(site, encloses, sides.group_by(side => patches.at(side.inside)).values())
   Line {
     encloses,
+    patches,
     sections: sides.filter(side => not (needs_gate(site, side) or opened.has(side))),
     gates: sides.filter(side => needs_gate(site, side) or opened.has(side)),
   }
@@ -190,9 +192,22 @@ pub fn Wall.crumble(edit self, life_years: Int, edit rng: Rng) {
   }
 }
 
-// The share of the grazing that's stopped. Livestock find the breaches, so a wall does little until
-// it's nearly whole.
-pub fn Wall.protection(self) -> F64 {
-  if @is_standing.is_empty() { return 0.0 }
-  whole_wall_protection * (1.0 - F64(@missing()) / F64(@is_standing.size)).powi(8)
+// The share of the grazing that's stopped on each square, by the ring of wall around its patch.
+pub fn Wall.protection(self, line: Line) -> Grid<F64> {
+  var rings = Map<Size?, List<Bool>>()
+  for at, side in line.sections {
+    rings.get_or_insert(line.patches.at(side.inside), []).push(@is_standing[at])
+  }
+
+  var stopped = Map<Size?, F64>()
+  for patch, is_standing in rings { stopped[patch] = ring_protection(is_standing) }
+
+  // Open country has no ring, and nor has a patch with only gates around it.
+  line.patches.map_squares(square => stopped.get(line.patches.at(square)) else 0.0)
+}
+
+// Livestock find the breaches, so a ring does little until it's nearly whole.
+fn ring_protection(is_standing: [Bool]) -> F64 {
+  missing = is_standing.count(stands => not stands)
+  whole_wall_protection * (1.0 - F64(missing) / F64(is_standing.size)).powi(8)
 }
