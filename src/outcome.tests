@@ -1,4 +1,4 @@
-import ./parish { Plan }
+import ./parish { Plan, Planting }
 import ./samples { bisana, small_study, tree, two_species, weira }
 
 fn outcome_of(name: Str, replaced: [Int], workdays: Int) -> Outcome {
@@ -84,4 +84,16 @@ test "a species that neither seeds nor is planted is lost in every run" {
   for outcome in compare(sample, 1, 4) {
     expect outcome.losses(sample)[0] == Loss { species: weira, runs: 4 }
   }
+}
+
+test "a species that a plan brings in, and whose seedlings all die, is named" {
+  var sample = small_study()
+  sample.species.push(Species { ..sample.species[weira], name: "tid" })
+  sample.parish.offers[0].seedlings["tid"] = 4
+  sample.parish.plans = [
+    Plan { name: "plant", planting: Planting { zone: :gaps, species: ["tid"] } },
+  ]
+  outcome = copy compare(sample, 1, 2)[0]
+  expect outcome.runs.all(run => run.planted == 80 and run.successors[2] == 0)
+  expect outcome.losses(sample).has(Loss { species: 2, runs: 2 })
 }
