@@ -1,4 +1,4 @@
-import ./parish { Plan, Planting }
+import ./parish { Offer, Plan, Planting }
 import ./samples { bisana, small_study, tree, two_species, weira }
 
 fn outcome_of(name: Str, replaced: [Int], workdays: Int) -> Outcome {
@@ -96,4 +96,39 @@ test "a species that a plan brings in, and whose seedlings all die, is named" {
   outcome = copy compare(sample, 1, 2)[0]
   expect outcome.runs.all(run => run.planted == 80 and run.successors[2] == 0)
   expect outcome.losses(sample).has(Loss { species: 2, runs: 2 })
+}
+
+type Early = Int where 1 <= it <= 4
+
+// Each offer is for a year of its own, and has more than enough workdays.
+test "any species that lived in a run and left no successor is named, and no other" (
+  offered: [Bool; 3],
+  is_listed: Bool?,
+  from_year: Early,
+  more_years: Early,
+) {
+  var sample = small_study()
+  sample.species.push(Species { ..sample.species[weira], name: "tid" })
+  sample.parish.offers = List.filled_by(3, at => {
+    var offer = Offer { from_year: 2 * at + 1, to_year: 2 * at + 1, workdays: 99 }
+    offer.seedlings["tid"] = if offered[at] { 1 } else { 0 }
+    offer
+  })
+
+  species: List<Text>? = is_listed.map(is_tid => [if is_tid { "tid" } else { "weira" }])
+  planting = Planting { zone: :gaps, species, from_year, to_year: from_year + more_years - 1 }
+  sample.parish.plans = [Plan { name: "no-action" }, Plan { name: "any", planting }]
+  for outcome in compare(sample, 1, 1) {
+    var lived = [false; 3]
+    _ = forest.grow(sample, outcome.layout, outcome.runs[0].luck, 100, (_, record) => {
+      for id, account in record.accounts {
+        if account.opening + account.planted > 0 { lived[id] = true }
+      }
+    })
+
+    for id in 0..3 {
+      expect outcome.losses(sample).any(loss => loss.species == id)
+        == (lived[id] and outcome.runs[0].successors[id] == 0)
+    }
+  }
 }
