@@ -8,8 +8,6 @@
 - The spec doesn't say what blocks an entrance. Here a wall mustn't cut any way that's drawn on public
   ground, and each entrance has to lead inside it. A patch of forest that no entrance leads into is given
   a gate at a place that the program chooses. Should such a map be refused instead?
-- A species that's planted but wasn't in the survey is never named as having no successors, since it has
-  no trees to succeed. Its count is still in the table of successors.
 
 ## Rules that must always hold
 1. Nothing is planted on a path, a grave or a gathering place.
@@ -44,6 +42,8 @@
 - Trees of exactly the same height don't shade each other.
 - The land beyond the map is taken to be treeless, and seed that falls there is lost.
 - Every plan meets the same dry years in the same run.
+- A species that wasn't surveyed can be named as having no successors only under a plan that includes it,
+  and is offered some in its planting years. That's so even if the workdays or the room run out first.
 - Plans that replace the same share of the old trees are ranked by fewer workdays.
 - The report maps each plan's middle run, or the worse of the two middle ones.
 - The terminal map draws a wall on the squares just outside it.

@@ -26,9 +26,10 @@ An old tree is **replaced** only by a successor of its own species, one for one,
 crowds out another species can lower a plan's score. Doing nothing is always compared, as `no-action`.
 
 Chance matters, so `compare` and `report` average 20 runs of each plan (`--runs N`), and name every
-surveyed species that has no successor in one or more of them. The other commands follow one run
-(`--run N`). The same `--seed N` gives the same results. The exit code is 1 for a mistake in a file or
-a plan's name, 2 for a bad option or a file that can't be read, and 3 if the output can't be written.
+species, surveyed or to be planted, that has no successor in one or more of them. The other commands
+follow one run (`--run N`). The same `--seed N` gives the same results. The exit code is 1 for a mistake
+in a file or a plan's name, 2 for a bad option or a file that can't be read, and 3 if the output can't be
+written.
 
 ## Describing your own forest
 Copy `example/`, and edit its four files.
@@ -117,7 +118,7 @@ at the figures that are handed over to be printed or drawn.
   its hundred yearly records, and its successors and replaced trees are counted as defined above.
 - No plan is ranked below one that replaces fewer old trees, or as many for more workdays.
 - A surveyed species is on a plan's list of losses exactly when some run left it no successor, with the
-  number of such runs.
+  number of such runs. So is one that the plan is to plant, though finding those is only tested.
 - The run that the report grows for a plan's maps is a middle one: no more than half of the plan's runs
   did worse, and no more than half did better.
 

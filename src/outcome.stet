@@ -158,11 +158,13 @@ pub fn Outcome.typical_run(self) -> Run {
   ranked[middle]
 }
 
-// The surveyed species that were left without a successor in any run, the surest losses first.
+// The species that were left without a successor in any run, the surest losses first. One that
+// wasn't surveyed counts only if the plan is to plant it.
 pub fn Outcome.losses(self, study: Study) -> List<Loss> {
   claim every id in 0..study.species.size {
     result.any(loss => loss.species == id)
-      == (study.survey.any(tree => tree.species == id)
+      == ((study.survey.any(tree => tree.species == id)
+          or study.parish.supplies(@layout.plan, study.species[id]))
         and @runs.any(run => run.successors[id] == 0))
   }
 
@@ -174,6 +176,10 @@ pub fn Outcome.losses(self, study: Study) -> List<Loss> {
     .filled_by(study.species.size, species => {
       Loss { species, runs: @runs.count(run => run.successors[species] == 0) }
     })
-    .filter(loss => loss.runs > 0 and study.survey.any(tree => tree.species == loss.species))
+    .filter(loss => {
+      is_surveyed = study.survey.any(tree => tree.species == loss.species)
+      loss.runs > 0
+        and (is_surveyed or study.parish.supplies(@layout.plan, study.species[loss.species]))
+    })
     .sorted_by(loss => -loss.runs)
 }

@@ -117,3 +117,15 @@ pub fn Parish.offer_in(self, year: Year) -> Offer {
 }
 
 pub fn Offer.seedlings_of(self, species: Species) -> Count { @seedlings.get(species.name) else 0 }
+
+pub fn Planting.includes(self, species: Species) -> Bool { @species?.has(species.name) else true }
+
+// Whether the plan sets out to plant this species, and is offered some in the years that it plants.
+pub fn Parish.supplies(self, plan: Plan, species: Species) -> Bool {
+  planting = plan.planting else return false
+  planting.includes(species) and @offers.any(offer => {
+    offer.from_year <= planting.to_year
+      and planting.from_year <= offer.to_year
+      and offer.seedlings_of(species) > 0
+  })
+}

@@ -66,7 +66,7 @@ pub fn choose(
   claim is_within_stock(study, offer, result)
 
   var stock = study.species.map(species => {
-    if planting.species?.has(species.name) == false { 0 } else { offer.seedlings_of(species) }
+    if planting.includes(species) { offer.seedlings_of(species) } else { 0 }
   })
 
   var young = List.filled(study.species.size, 0), seedlings = List<Tree>()
