@@ -166,3 +166,13 @@ test "the report maps today and three future years of each plan, and escapes nam
     expect page.contains("in how many runs:</b> weira (")
   })
 }
+
+test "no command lets a name in the parish's files control the terminal" with scenarios {
+  with_sample(() => {
+    write_file("p/species.csv", samples.species_csv + "t\u{1b}[2Jid,8,16,10,80,60,4,15,45,70,10\n")
+    for command in ["compare p --runs 1", "report p --runs 1", "ledger p all"] {
+      printed = run_command(command).stdout
+      expect printed.contains("[2Jid") and not printed.contains("\u{1b}")
+    }
+  })
+}
