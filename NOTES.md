@@ -46,6 +46,7 @@
   and is offered some in its planting years. That's so even if the workdays or the room run out first.
 - Plans that replace the same share of the old trees are ranked by fewer workdays.
 - The report maps each plan's middle run, or the worse of the two middle ones.
+- A control character in a name is printed as U+FFFD, though a line break is kept in the ledger and report.
 - The terminal map draws a wall on the squares just outside it.
 - A survey with no adult tree is refused, since there's no old canopy to replace.
 - Figures that no tree could have are refused as being in the wrong unit: heights and crowns over 150 m,

@@ -1,6 +1,7 @@
 // The command line. Every command reads a parish's folder, and prints its answer.
 import cli
 import io
+import printf
 import system
 import ./books
 import ./forest { Luck, RunNumber }
@@ -89,6 +90,11 @@ fn answer(options: Options) -> Text {
   }
 }
 
+// Names come from the parish's files, so they mustn't be able to control the terminal.
+fn printable(text: Str) -> Text {
+  text.lines().map(line => "{printf.replace_control_chars(line)}\n").join("")
+}
+
 fn main() -> u8 {
   options = cli.read<Options>("church-forest") catch e { return cli.report(e) }
   text = answer(options) catch e {
@@ -98,7 +104,7 @@ fn main() -> u8 {
     }
   }
 
-  io.with_stdout(add => add(text)) catch e {
+  io.with_stdout(add => add(printable(text))) catch e {
     return io.report(3, "church-forest: the output is incomplete: {e}")
   }
 

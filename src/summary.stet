@@ -83,7 +83,7 @@ fn aligned(rows: Table) -> Text {
   unicode.format_table(printable(rows), alignments)
 }
 
-// Names come from the parish's files, so they mustn't be able to control the terminal.
+// A control character in a name, such as a line break, would put the columns out of line.
 fn printable(rows: Table) -> Table {
   rows.map(row => row.map(cell => printf.replace_control_chars(cell)))
 }
