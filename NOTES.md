@@ -3,6 +3,12 @@
 ## Open questions about the spec
 - The spec gives no figures for shade, drought, grazing or wind. The ones used here are plausible for
   dry highland forest, but aren't fitted to field data. A forester should look them over.
+- Livestock kill at the greater of two rates, eating and trampling, so a palatability from 0 to 66 makes no
+  difference anywhere, and at the edge only one above 87 does. Should the two risks add up instead?
+- Where a wall's line crosses public ground, all of that stretch is gate, which is free and lets in no more
+  livestock however wide it is. So a set-back wall that's open along 100 m of gathering ground counts as
+  whole, and can cost less than a closed one at the forest's edge. Should a wide opening count as missing
+  wall, or should the wall go round the public ground?
 - The spec doesn't say what a successor is. Here it's a tree that wasn't yet an adult at the survey,
   and is a living adult in year 100.
 - The spec doesn't say what blocks an entrance. Here a wall mustn't cut any way that's drawn on public

@@ -29,7 +29,7 @@ Chance matters, so `compare` and `report` average 20 runs of each plan (`--runs 
 species, surveyed or to be planted, that has no successor in one or more of them. The other commands
 follow one run (`--run N`). The same `--seed N` gives the same results. The exit code is 1 for a mistake
 in a file or a plan's name, 2 for a bad option or a file that can't be read, and 3 if the output can't be
-written.
+written. A pipe that's closed early ends it quietly, with 141.
 
 ## Describing your own forest
 Copy `example/`, and edit its four files.
@@ -60,7 +60,7 @@ corner, `height_m`, and `age` if it's known. A missing age is estimated from the
 | `lifespan` | the age by which about two thirds have died of old age |
 | `seedlings`, `spread_m` | how many sprout from one adult in a good year, given shelter, and how far away on average |
 | `light_need` | the percentage of daylight below which it starts to die of shade |
-| `drought_tolerance`, `palatability` | from 0 to 100: how well it bears drought, and how much livestock like it |
+| `drought_tolerance`, `palatability` | from 0 to 100: how well it bears drought, and how much livestock like it. Any palatability up to 66 gives the same results, since trampling then kills more than eating |
 
 **parish.json** has the rest:
 
@@ -73,7 +73,7 @@ corner, `height_m`, and `age` if it's known. A missing age is estimated from the
 | `offers` | the `workdays` and `seedlings` offered in *each* year, `from_year` to `to_year`. Periods can't overlap, and nothing is carried over |
 | `plans` | each has a `name`, and may have a `wall` and a `planting` |
 | `wall` | `setback_m` takes in the pasture within that distance of the forest (0), and `from_year` is when building starts (1) |
-| `planting` | `zone` is `gaps` for anywhere in the forest, or `edge` for its outer 15 m and any pasture inside the wall. Optional: `species` (all that are offered), `from_year` (1), `to_year` (100) and `watering_years` (0) |
+| `planting` | `zone` is `gaps` for anywhere in the forest, or `edge` for the forest within 15 m of pasture, a field or the map's edge, and any pasture inside the wall. A clearing counts as pasture. Optional: `species` (all that are offered), `from_year` (1), `to_year` (100) and `watering_years` (0) |
 
 ## What a year does
 Volunteers build or mend the wall, then water, then plant, while the workdays last. Taller crowns shade
@@ -99,7 +99,7 @@ at the figures that are handed over to be printed or drawn.
 
 **The trees**
 - A year's work leaves every living tree as it was, and adds just the seedlings in that year's record.
-  Only nature then changes them. (The build also refuses any code but nature's that would kill a tree.)
+  Only nature then changes them.
 - Each species' account for a year starts at the number of its living trees, and after adding those
   seeded and planted and taking away the deaths, ends at the number then living. The first year starts
   from the survey, and each later one from what the last left. The cause of each death is only tested.
@@ -122,9 +122,10 @@ at the figures that are handed over to be printed or drawn.
 - The run that the report grows for a plan's maps is a middle one: no more than half of the plan's runs
   did worse, and no more than half did better.
 
-**Also only tested:** reading the files; which of the allowed squares and species are planted; growth,
-shade, deaths and seed fall; the canopy's area; the averages; and all that's printed or drawn, including
-that the comparison's totals agree with the printed books.
+**Also only tested:** reading the files, and looking up a square's ground on the map; which of the allowed
+squares and species are planted; growth, shade, deaths and seed fall; the canopy's area; the averages;
+passing each year on to the books and maps; and all that's printed or drawn, including that the
+comparison's totals agree with the printed books.
 
 **Checked as it runs:** indexes and arithmetic that the compiler couldn't prove safe. It isn't proved
 that the program never stops on one, though tests try damaged files and the most extreme figures.
