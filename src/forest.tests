@@ -172,6 +172,20 @@ test "a patch that's wholly walled is sheltered, and one with no wall yet isn't"
   expect [0, 3].map(row => risks.at(Square { column: 1, row }).to_fixed(3)) == ["0.076", "0.950"]
 }
 
+test "each 5 m of an opening past 20 m shelters as a missing section does" {
+  // The ring has 30 sides. At 30 m, 24 stand, and the grazing is 0.95 * (1 - 0.92 * (24 / 26)^8).
+  (gates, expected) = each((1, "0.076"), (4, "0.076"), (5, "0.311"), (6, "0.489"))
+  rows = "GGGfffff..\n".repeat(gates) + "...fffff..\n".repeat(6 - gates)
+  pasture = "..........\n".repeat(2)
+  sample = Study { ..small_study(), site: samples.site_of(pasture + rows + pasture) }
+  layout = Layout.new(sample, Plan { name: "any", wall: Walling { setback_m: 5 } })
+  expect layout.line?.sections.size == 30 - gates
+
+  var wall = Wall.unbuilt(30 - gates)
+  wall.build(30 - gates)
+  expect grazing(sample, layout, wall).at(Square { column: 5, row: 5 }).to_fixed(3) == expected
+}
+
 // The squares that can be walked to from `start` without crossing the line, even at a gate.
 fn patch_of(line: Line, start: Square) -> Set<Square> {
   var seen = Set<Square>(), waiting: List<Square> = [start]

@@ -176,3 +176,56 @@ test "no command lets a name in the parish's files control the terminal" with sc
     }
   })
 }
+
+// Replaces the sample with this map, and one old tree that dies in year 1 and leaves no seed.
+// Livestock kill every seedling in the open, and a wall is built at once and never crumbles.
+fn write_bare_parish(map: Str) {
+  write_file("p/site.txt", map)
+  write_file("p/species.csv", samples.species_header + "Tid,2,150,1,1,1,0,0,0,100,100\n")
+  write_file("p/trees.csv", "species,east_m,south_m,height_m,age\nTid,22,17,2,50\n")
+  write_file("p/parish.json", bare_parish_json)
+}
+
+const bare_parish_json = `
+  {
+    "grazing_percent": 100, "dry_year_percent": 0, "wall_life_years": 1000000000,
+    "workdays_for": {"wall_metre": 1, "planting": 1, "watering": 1},
+    "offers": [{"from_year": 1, "to_year": 1, "workdays": 1000, "seedlings": {"Tid": 12}}],
+    "plans": [{"name": "wall", "wall": {}}, {"name": "wide-wall", "wall": {"setback_m": 5}}]
+  }
+  `
+
+// A forest of six rows, of which the first few have gathering ground to their west.
+fn open_to_the_west(rows: Int) -> Text {
+  pasture = "..........\n".repeat(2)
+  pasture + "GGGfffff..\n".repeat(rows) + "...fffff..\n".repeat(6 - rows) + pasture
+}
+
+test "livestock kill what's planted behind a wall that's nearly all opening" with scenarios {
+  with_sample(() => {
+    ground = "GGGGGGGGGGGGGGGG\n"
+    write_bare_parish(
+      ground.repeat(5)
+        + "GGGGGGfffffGGGGG\n".repeat(3)
+        + ground.repeat(4)
+        + "GGGGGGGG.GGGGGGG\n"
+        + ground
+    )
+    planted = `25}, "planting": {"zone": "gaps"}}`
+    write_file("p/parish.json", bare_parish_json.replace("5}}", planted))
+
+    rows = printed_rows("ledger p wide-wall").map(row => row.join(","))
+    expect rows[1] == "1,Tid,1,0,12,12,0,0,0,0,1,0"
+    expect rows[2..] == List.filled_by(99, at => "{at + 2},Tid,0,0,0,0,0,0,0,0,0,0")
+  })
+}
+
+test "nobody builds, pays for or misses any wall in a wide opening" with scenarios {
+  with_sample(() => {
+    write_bare_parish(open_to_the_west(6))
+    rows = printed_rows("work p wide-wall").map(row => row.join(","))
+    expect rows[1] == "1,normal,120,0,0,0,120.00,1000.00"
+    expect rows[2..] == List.filled_by(99, at => "{at + 2},normal,0,0,0,0,0.00,0.00")
+    expect run_command("report p --runs 1").stdout.contains("Its wall is 120 m long.")
+  })
+}
