@@ -1,4 +1,5 @@
 import ./grid { Square }
+import ./openings { open_study, stretches_of }
 import ./parish { Offer, Plan, Planting, Walling, Workdays, Zone }
 import ./samples { bisana, small_study, tree, weira }
 import ./wall { Line }
@@ -200,16 +201,15 @@ fn patch_of(line: Line, start: Square) -> Set<Square> {
   seen
 }
 
-test "on any map, a square's shelter comes from the wall around it, and no other" (seed: Int) {
-  var rng = random.new(seed)
-  rows = List.filled_by(6, _ => List.filled_by(6, _ => "ff....x="[rng.below(8)]).utf8_lossy())
-  sample = Study { ..small_study(), site: samples.site_of(rows.join("\n") + "\n.....f") }
+// Builds a wall at a random setback and lets it crumble a little, and checks each square's grazing.
+fn check_shelter(sample: Study, edit rng: Rng) {
   layout = Layout.new(sample, Plan { name: "any", wall: Walling { setback_m: rng.below(8) } })
   line = layout.line else panic("the plan has a wall")
   var wall = Wall.unbuilt(line.sections.size)
   wall.build(line.sections.size)
   wall.crumble(10, edit rng)
 
+  stretches = stretches_of(line)
   risks = grazing(sample, layout, wall)
   for square in risks.squares() {
     patch = if line.encloses.at(square) { patch_of(line, square) } else { Set<Square>() }
@@ -219,9 +219,47 @@ test "on any map, a square's shelter comes from the wall around it, and no other
       if patch.has(side.inside) and wall.is_standing[at] { standing += 1.0 }
     }
 
+    for gates in stretches {
+      if patch.has(gates[0].inside) and gates.size > 4 { sections += F64(gates.size - 4) }
+    }
+
     stopped = if sections == 0.0 { 0.0 } else { 0.92 * (standing / sections).powi(8) }
     expect (risks.at(square) - 0.95 * (1.0 - stopped)).abs() < 1e-9
   }
+}
+
+test "on any map, a square's shelter comes from the wall around it, and no other" (seed: Int) {
+  var rng = random.new(seed)
+  rows = List.filled_by(6, _ => List.filled_by(6, _ => "ff....x="[rng.below(8)]).utf8_lossy())
+  sample = Study { ..small_study(), site: samples.site_of(rows.join("\n") + "\n.....f") }
+  check_shelter(sample, edit rng)
+  check_shelter(open_study(seed), edit rng)
+}
+
+test "on any map, a finished wall shelters less than a whole one just where it's open over 20 m" {
+  var open = 0, closed = 0
+  for seed in 0..500 {
+    sample = open_study(seed)
+    layout = Layout.new(sample, Plan { name: "any", wall: Walling { setback_m: seed % 12 } })
+    line = layout.line else panic("the plan has a wall")
+    var wall = Wall.unbuilt(line.sections.size)
+    wall.build(line.sections.size)
+
+    risks = grazing(sample, layout, wall)
+    stretches = stretches_of(line)
+    for gates in stretches {
+      patch = patch_of(line, gates[0].inside)
+      if stretches.any(other => patch.has(other[0].inside) and other.size > 4) {
+        expect patch.all(square => risks.at(square) > 0.0761)
+        open += 1
+      } else if line.sections.any(side => patch.has(side.inside)) {
+        expect patch.all(square => risks.at(square).to_fixed(9) == "0.076000000")
+        closed += 1
+      }
+    }
+  }
+
+  expect open > 500 and closed > 500
 }
 
 test "the share of dry years is the parish's" {
