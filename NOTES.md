@@ -5,10 +5,6 @@
   dry highland forest, but aren't fitted to field data. A forester should look them over.
 - Livestock kill at the greater of two rates, eating and trampling, so a palatability from 0 to 66 makes no
   difference anywhere, and at the edge only one above 87 does. Should the two risks add up instead?
-- Where a wall's line crosses public ground, all of that stretch is gate, which is free and lets in no more
-  livestock however wide it is. So a set-back wall that's open along 100 m of gathering ground counts as
-  whole, and can cost less than a closed one at the forest's edge. Should a wide opening count as missing
-  wall, or should the wall go round the public ground?
 - The spec doesn't say what a successor is. Here it's a tree that wasn't yet an adult at the survey,
   and is a living adult in year 100.
 - The spec doesn't say what blocks an entrance. Here a wall mustn't cut any way that's drawn on public
@@ -27,6 +23,7 @@
 7. A species that's left with no successors is named.
 8. The walling, watering and planting that are done are exactly those that the books pay for.
 9. The comparison's totals are those of the runs' year-by-year books.
+10. A wall with an opening over 20 m never shelters its patch as well as a whole one does.
 
 ## Other rules that a user would notice
 - Planting goes to the brightest, most sheltered squares first, one seedling to a square. It skips a
@@ -43,6 +40,7 @@
   Otherwise a path that ends at the forest's edge with no entrance gets no gate.
 - A whole wall stops 92% of the grazing inside it. One with a tenth missing stops under half of that.
   Each patch is sheltered by its own wall alone. Sections are built and mended from north to south.
+- Two patches that touch at a corner have separate openings, even where their gates meet.
 - Wild seedlings come up only on forest and pasture, at most four to a square. Surveyed trees may stand
   on any ground.
 - Trees of exactly the same height don't shade each other.

@@ -46,6 +46,11 @@ to leave a gate. Draw an inner gate or a church door as path. Draw the way on to
 leaves the forest: a wall has gates for entrances and their paths, for public ground that crosses it, and
 otherwise only so that no patch of forest is shut in.
 
+Each gate is 5 m wide, and an **opening** is an unbroken stretch of them around one patch, corners
+included. One of up to 20 m does no harm. Each further 5 m counts against that patch's shelter as a
+section of wall that's always missing, though nobody builds or pays for it, and it isn't in
+`wall_missing_m` or the wall's length.
+
 **trees.csv** has a row for each tree: `species`, `east_m` and `south_m` from the map's north-west
 corner, `height_m`, and `age` if it's known. A missing age is estimated from the height.
 

@@ -1,4 +1,5 @@
 // A map of the forest as SVG, with a circle for each crown. Its units are metres.
+import arrays
 import markup
 import random
 import ./canopy
@@ -100,10 +101,7 @@ fn crown_shape(study: Study, tree: Tree) -> Html {
 }
 
 fn wall_shape(side: Side) -> Html {
-  (inside, outside) = (side.inside, side.outside)
-  x1 = max(inside.column, outside.column) * square_metres
-  y1 = max(inside.row, outside.row) * square_metres
-  x2 = (min(inside.column, outside.column) + 1) * square_metres
-  y2 = (min(inside.row, outside.row) + 1) * square_metres
+  [(x1, y1), (x2, y2)] =
+    arrays.map(side.ends(), end => (end.column * square_metres, end.row * square_metres))
   "<line x1='{x1}' y1='{y1}' x2='{x2}' y2='{y2}'/>"
 }

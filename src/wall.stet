@@ -7,11 +7,29 @@ import ./site { Site }
 // The side that two squares share.
 pub data Side { inside: Square, outside: Square }
 
+// A point where squares meet, named by the square to its south-east.
+type Corner = Square
+
+pub fn Side.ends(self) -> [Corner; 2] {
+  (one, other) = (@inside, @outside)
+  [
+    Square { column: max(one.column, other.column), row: max(one.row, other.row) },
+    Square { column: min(one.column, other.column) + 1, row: min(one.row, other.row) + 1 },
+  ]
+}
+
+// An unbroken stretch of gates around one patch. Its place is the first square just inside them.
+pub data Opening { place: Square, width_m: Int }
+
+// An opening that's no wider than this lets in no more livestock than a single gate.
+const widest_gate_m = 20
+
 // Where a wall would go. Its sections and gates together surround the enclosed squares.
 pub type Line {
   pub readonly encloses: Grid<Bool>,
   pub readonly sections: List<Side>,
   pub readonly gates: List<Side>,
+  wide_openings: List<Opening>,
   patches: Grid<Size?>,  // which patch each enclosed square is in
 }
 
@@ -23,11 +41,13 @@ pub fn Line.around(site: Site, setback_m: Int) -> Line {
   sides = outline(encloses)
   patches = grid.number_patches(encloses)
   opened = ways_in(site, encloses, sides.group_by(side => patches.at(side.inside)).values())
+  gates = sides.filter(side => needs_gate(site, side) or opened.has(side))
   Line {
     encloses,
     patches,
     sections: sides.filter(side => not (needs_gate(site, side) or opened.has(side))),
-    gates: sides.filter(side => needs_gate(site, side) or opened.has(side)),
+    gates,
+    wide_openings: openings(gates, patches).filter(opening => opening.width_m > widest_gate_m),
   }
 }
 
@@ -159,6 +179,32 @@ fn outline(encloses: Grid<Bool>) -> List<Side> {
   sides
 }
 
+// Joins the gates, which are in reading order, end to end. Patches may touch at a corner, but their
+// gates don't join there.
+fn openings(gates: [Side], patches: Grid<Size?>) -> List<Opening> {
+  var meeting = Map<(Size?, Corner), List<Side>>()
+  for gate in gates {
+    for end in gate.ends() {
+      meeting.get_or_insert((patches.at(gate.inside), end), []).push(gate)
+    }
+  }
+
+  var found = List<Opening>(), joined = Set<Side>()
+  for first in gates {
+    if joined.has(first) { continue }
+    var waiting: List<Side> = [first], width_m = 0
+    while waiting.pop() is some(gate) {
+      if not joined.add(gate) { continue }
+      width_m += square_metres
+      for end in gate.ends() { waiting.extend(meeting[(patches.at(gate.inside), end)]) }
+    }
+
+    found.push(Opening { place: first.inside, width_m })
+  }
+
+  found
+}
+
 // The share of the grazing that a whole wall stops. Some livestock still come in by the gates.
 const whole_wall_protection = 0.92
 
@@ -199,10 +245,16 @@ pub fn Wall.protection(self, line: Line) -> Grid<F64> {
     rings.get_or_insert(line.patches.at(side.inside), []).push(@is_standing[at])
   }
 
+  // What's too wide for a gate counts as sections that are always missing.
+  for opening in line.wide_openings {
+    missing = (opening.width_m - widest_gate_m) / square_metres
+    rings.get_or_insert(line.patches.at(opening.place), []).grow_by(missing, false)
+  }
+
   var stopped = Map<Size?, F64>()
   for patch, is_standing in rings { stopped[patch] = ring_protection(is_standing) }
 
-  // Open country has no ring, and nor has a patch with only gates around it.
+  // Open country has no ring, and nor has a lone square with only gates around it.
   line.patches.map_squares(square => stopped.get(line.patches.at(square)) else 0.0)
 }
 
