@@ -229,3 +229,92 @@ test "nobody builds, pays for or misses any wall in a wide opening" with scenari
     expect run_command("report p --runs 1").stdout.contains("Its wall is 120 m long.")
   })
 }
+
+// What compare prints after the species with no successors.
+fn after_the_losses(map: Str) -> Text {
+  write_bare_parish(map)
+  outcome = run_command("compare p --runs 2")
+  expect outcome.exit_code == 0 and outcome.stderr == ""
+  outcome.stdout.split_text("Tid (2 of 2)\n").last() else panic("a split has a part")
+}
+
+const openings_heading = "\nOpenings too wide for a gate, which let livestock in\n"
+
+test "compare ends by naming an opening over 20 m, and otherwise adds nothing" with scenarios {
+  with_sample(() => {
+    expect after_the_losses(open_to_the_west(4)) == ""
+    expect after_the_losses(open_to_the_west(5))
+      == openings_heading + "wide-wall: 25 m at line 3, column 3\n"
+
+    write_bare_parish(open_to_the_west(6))
+    expect run_command("compare p --runs 2").stdout == """
+      The survey has 1 old tree, with 0.00 ha of canopy.
+      These are the averages of 2 runs of each plan at year 100, with the best plan first.
+
+      Plan       Old trees replaced  Worst to best  Canopy ha  Planted  Workdays
+      no-action                  0%       0% to 0%       0.00        0         0
+      wall                       0%       0% to 0%       0.00        0       105
+      wide-wall                  0%       0% to 0%       0.00        0       120
+
+      Successors: trees that have grown into adults since the survey
+      Species  Old trees  no-action  wall  wide-wall
+      Tid              1        0.0   0.0        0.0
+
+      Species with no successors, and in how many runs
+      no-action  Tid (2 of 2)
+      wall       Tid (2 of 2)
+      wide-wall  Tid (2 of 2)
+
+      Openings too wide for a gate, which let livestock in
+      wide-wall: 30 m at line 3, column 3
+
+      """
+  })
+}
+
+const open_at_both_ends = """
+  GGGGG.......
+  GGGGG.......
+  GGffffffffGG
+  GGffffffffGG
+  ..ffffCfffGG
+  ..ffffffffGG
+  ..ffffffffGG
+  ............
+  ............
+  """
+
+test "an opening goes on round corners, and each of a plan's is named" with scenarios {
+  with_sample(() => {
+    expect after_the_losses(open_at_both_ends)
+      == openings_heading
+        + "wide-wall: 35 m at line 2, column 3\n"
+        + "wide-wall: 25 m at line 3, column 11\n"
+    expect after_the_losses("...............\n.fffffff.fffff.\n.fGGGGGf.fGGGf.\nGGGGGGGGGGGGGGG")
+      == openings_heading
+        + "wall: 25 m at line 3, column 3\n"
+        + "wide-wall: 55 m at line 3, column 3\nwide-wall: 45 m at line 3, column 11\n"
+  })
+}
+
+test "the report names a plan's wide openings in its own section" with scenarios {
+  with_sample(() => {
+    write_bare_parish(open_at_both_ends)
+    page = run_command("report p --runs 2").stdout
+    section = page.split_text("<section>").first_where(part => part.contains("Plan: wide-wall<"))
+    expect section?.contains(
+      "<p><b>Openings too wide for a gate, which let livestock in:</b> "
+        + "35 m at line 2, column 3; 25 m at line 3, column 11</p>"
+    ) == true
+    expect page.count("Openings") == 1
+  })
+}
+
+test "a plan's name can't break the line that names its opening" with scenarios {
+  with_sample(() => {
+    write_bare_parish(open_to_the_west(6))
+    write_file("p/parish.json", bare_parish_json.replace("wide-wall", `wide\nwall`))
+    expect run_command("compare p --runs 1").stdout
+      .ends_with(openings_heading + "wide\u{fffd}wall: 30 m at line 3, column 3\n")
+  })
+}

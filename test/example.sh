@@ -13,6 +13,15 @@ test "$(grep -c '<figure>' report.html)" = 19
 "$PROGRAM" map "$example" wall --year 50 | grep -q '#.*N.*#'
 test "$("$PROGRAM" map "$example" wall --year 99)" != "$("$PROGRAM" map "$example" wall)"
 
+# With gathering ground in place of the pasture to the west, the wide wall is open along that side.
+mkdir open
+cp "$example/species.csv" "$example/trees.csv" "$example/parish.json" open
+awk 'NR >= 10 && NR <= 29 { west = substr($0, 1, 12); gsub(/\./, "G", west); $0 = west substr($0, 13) }
+  { print }' "$example/site.txt" > open/site.txt
+"$PROGRAM" compare open > open-comparison
+test "$(tail -n 1 open-comparison)" = 'wide-wall: 135 m at line 10, column 8'
+sed -n 5p open-comparison | grep -q '^wall '
+
 # Output that can't be written exits with 3.
 if [ -w /dev/full ]; then
   code=0
