@@ -46,3 +46,20 @@ fn side_after(line: Line, side: Side) -> Side {
 fn is_enclosed(line: Line, square: Square) -> Bool {
   line.encloses.has(square) and line.encloses.at(square)
 }
+
+// The width and place of each opening over 20 m, in the words and the order that they're printed.
+pub fn wide_openings_of(line: Line) -> List<Text> {
+  var unnamed = stretches_of(line).filter(gates => gates.size > 4), named = List<Text>()
+  unnamed.sort_by(gates => -gates.size)
+  for square in line.encloses.squares() {
+    for gates in unnamed {
+      if gates.any(gate => gate.inside == square) {
+        named.push("{5 * gates.size} m at line {square.row + 1}, column {square.column + 1}")
+      }
+    }
+
+    unnamed.retain(gates => gates.all(gate => gate.inside != square))
+  }
+
+  named
+}

@@ -1,4 +1,5 @@
 import ./forest { Luck }
+import ./openings { open_study, wide_openings_of }
 import ./samples { small_study }
 
 test "a plan's maps are of its middle run, which the page names" {
@@ -39,4 +40,19 @@ test "each plan's section names the species that it loses, and the tables are wh
       expect parts[0].contains("<tr><td>{row.join("</td><td>")}</td></tr>")
     }
   }
+}
+
+test "on any map, a plan's section names every opening over 20 m in its wall, and no other" {
+  var named = 0
+  for seed in 0..20 {
+    sample = open_study(seed)
+    for judged in outcome.compare(sample, 1, 1) {
+      expected = judged.layout.line.map(line => wide_openings_of(line)) else []
+      (_, rest) = plan_section(sample, judged).text().cut_text("which let livestock in:</b> ")
+      expect (rest?.cut_text("</p>").0 else "") == expected.join("; ")
+      named += expected.size
+    }
+  }
+
+  expect named > 10
 }

@@ -1,7 +1,8 @@
 import ./forest { Luck }
+import ./openings { open_study, wide_openings_of }
 import ./outcome { Run }
-import ./parish { Workdays }
-import ./samples { small_study, tree }
+import ./parish { Plan, Walling, Workdays }
+import ./samples { site_of, small_study, tree }
 import ./species { Species }
 import ./work { Layout }
 
@@ -61,4 +62,42 @@ test "a name in the parish's files can't control the terminal" {
   layout = Layout.new(sample, sample.parish.plans[0])
   expect not for_terminal(sample, [Outcome { layout, runs: [run_of([0, 0], 0)] }])
     .contains("\u{1b}")
+}
+
+fn with_wall(sample: Study, name: Str, setback_m: Int) -> Outcome {
+  layout = Layout.new(sample, Plan { name, wall: Walling { setback_m } })
+  Outcome { layout, runs: [run_of([1, 1], 2)] }
+}
+
+test "on any map, the comparison names every opening over 20 m and no other, plan by plan" {
+  var named = 0, without = 0
+  for seed in 0..500 {
+    sample = open_study(seed)
+    outcomes = [with_wall(sample, "best", seed % 12), with_wall(sample, "another", 0)]
+    var expected = ""
+    for result in outcomes {
+      for opening in wide_openings_of(result.layout.line else panic("the plan has a wall")) {
+        expected.add("{result.layout.plan.name}: {opening}\n")
+        named += 1
+      }
+    }
+
+    if expected.is_empty() {
+      without += 1
+    } else {
+      expected = "\nOpenings too wide for a gate, which let livestock in\n{expected}"
+    }
+
+    expect for_terminal(sample, outcomes).cut_text("\nanother  none\n").1 == expected
+  }
+
+  expect named > 500 and without > 10
+}
+
+test "of two openings at one place, the wider is named first" {
+  (narrow, wide) = (".GGGGG..", ".GGGGGG.")
+  (north, south) = each((narrow, wide), (wide, narrow))
+  sample = Study { ..small_study(), site: site_of("{north}\nfGGGGGGf\n{south}\n") }
+  expect for_terminal(sample, [with_wall(sample, "wall", 0)])
+    .ends_with("in\nwall: 30 m at line 2, column 2\nwall: 25 m at line 2, column 2\n")
 }
