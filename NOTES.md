@@ -23,7 +23,8 @@
 7. A species that's left with no successors is named.
 8. The walling, watering and planting that are done are exactly those that the books pay for.
 9. The comparison's totals are those of the runs' year-by-year books.
-10. A wall with an opening over 20 m never shelters its patch as well as a whole one does.
+10. A wall with an opening over 20 m never shelters its patch as well as a whole one does, and every
+    such opening is named.
 
 ## Other rules that a user would notice
 - Planting goes to the brightest, most sheltered squares first, one seedling to a square. It skips a
@@ -41,6 +42,7 @@
 - A whole wall stops 92% of the grazing inside it. One with a tenth missing stops under half of that.
   Each patch is sheltered by its own wall alone. Sections are built and mended from north to south.
 - Two patches that touch at a corner have separate openings, even where their gates meet.
+- A wide opening is named from the wall's line, even if the workdays never let that wall be built.
 - Wild seedlings come up only on forest and pasture, at most four to a square. Surveyed trees may stand
   on any ground.
 - Trees of exactly the same height don't shade each other.

@@ -47,9 +47,13 @@ leaves the forest: a wall has gates for entrances and their paths, for public gr
 otherwise only so that no patch of forest is shut in.
 
 Each gate is 5 m wide, and an **opening** is an unbroken stretch of them around one patch, corners
-included. One of up to 20 m does no harm. Each further 5 m counts against that patch's shelter as a
-section of wall that's always missing, though nobody builds or pays for it, and it isn't in
-`wall_missing_m` or the wall's length.
+included. One of up to 20 m lets in no more livestock than a single gate. Each further 5 m counts against
+that patch's shelter as a section of wall that's always missing, though nobody builds or pays for it, and
+it isn't in `wall_missing_m` or the wall's length. `compare` ends by naming each opening over 20 m, with
+its whole width and the first square just inside it, and `report` gives the same in that plan's section:
+
+    Openings too wide for a gate, which let livestock in
+    wide-wall: 135 m at line 10, column 8
 
 **trees.csv** has a row for each tree: `species`, `east_m` and `south_m` from the map's north-west
 corner, `height_m`, and `age` if it's known. A missing age is estimated from the height.

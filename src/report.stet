@@ -56,9 +56,16 @@ fn plan_section(study: Study, judged: Outcome) -> Html {
     ""
   }
 
+  openings = summary.wide_openings(judged)
+  warning: Html = if openings.is_empty() {
+    ""
+  } else {
+    "<p><b>{summary.openings_caption}:</b> {openings.join("; ")}</p>"
+  }
+
   """
     <section><h2>Plan: {judged.layout.plan.name}</h2>
-    <p>It replaces {summary.replaced(study, judged)} of the old trees. {wall}The maps show run {luck.run}, a typical one.</p>
+    <p>It replaces {summary.replaced(study, judged)} of the old trees. {wall}The maps show run {luck.run}, a typical one.</p>{warning}
     <p><b>Species with no successors, and in how many runs:</b> {summary.losses(study, judged)}</p>
     <div class="maps">{maps}</div></section>
     """

@@ -60,12 +60,29 @@ pub fn losses(study: Study, result: Outcome) -> Text {
   if named.is_empty() { "none" } else { named.join(", ") }
 }
 
+pub const openings_caption = "Openings too wide for a gate, which let livestock in"
+
+// The width of each such opening in a plan's wall, and its place in site.txt.
+pub fn wide_openings(result: Outcome) -> List<Text> {
+  line = result.layout.line else return []
+  line.wide_openings.map(opening => {
+    "{opening.width_m} m at line {opening.place.row + 1}, column {opening.place.column + 1}"
+  })
+}
+
 pub fn for_terminal(study: Study, outcomes: [Outcome]) -> Text {
   var text = "{introduction(study, outcomes)}\n\n{aligned(plans_table(study, outcomes))}\n"
   text.add("{successors_caption}\n{aligned(successors_table(study, outcomes))}\n")
   text.add("Species with no successors, and in how many runs\n")
   rows: Table = outcomes.map(result => [result.layout.plan.name, losses(study, result)])
   text.add(unicode.format_table(printable(rows), [:left, :left]))
+
+  openings = outcomes.flat_map(result => {
+    name = printf.replace_control_chars(result.layout.plan.name)
+    wide_openings(result).map(opening => "{name}: {opening}\n")
+  })
+
+  if not openings.is_empty() { text.add("\n{openings_caption}\n{openings.join("")}") }
   text
 }
 

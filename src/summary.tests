@@ -71,7 +71,7 @@ fn with_wall(sample: Study, name: Str, setback_m: Int) -> Outcome {
 
 test "on any map, the comparison names every opening over 20 m and no other, plan by plan" {
   var named = 0, without = 0
-  for seed in 0..500 {
+  for seed in 0..1000 {
     sample = open_study(seed)
     outcomes = [with_wall(sample, "best", seed % 12), with_wall(sample, "another", 0)]
     var expected = ""

@@ -29,7 +29,7 @@ pub type Line {
   pub readonly encloses: Grid<Bool>,
   pub readonly sections: List<Side>,
   pub readonly gates: List<Side>,
-  wide_openings: List<Opening>,
+  pub readonly wide_openings: List<Opening>,
   patches: Grid<Size?>,  // which patch each enclosed square is in
 }
 
@@ -179,8 +179,8 @@ fn outline(encloses: Grid<Bool>) -> List<Side> {
   sides
 }
 
-// Joins the gates, which are in reading order, end to end. Patches may touch at a corner, but their
-// gates don't join there.
+// Joins the gates end to end. Patches may touch at a corner, but their gates don't join there. The
+// gates come in reading order, and so do the openings, with the wider first in a tie.
 fn openings(gates: [Side], patches: Grid<Size?>) -> List<Opening> {
   var meeting = Map<(Size?, Corner), List<Side>>()
   for gate in gates {
@@ -202,7 +202,7 @@ fn openings(gates: [Side], patches: Grid<Size?>) -> List<Opening> {
     found.push(Opening { place: first.inside, width_m })
   }
 
-  found
+  found.sorted_by(opening => (opening.place.row, opening.place.column, -opening.width_m))
 }
 
 // The share of the grazing that a whole wall stops. Some livestock still come in by the gates.
