@@ -51,6 +51,16 @@ test "in the open, livestock kill seedlings of any species at the given rate" {
   }
 }
 
+test "at 80% grazing, open pasture loses 40, 60 and 80 seedlings in 100, by their palatability" {
+  (palatability, lost) = each((0.0, 40), (50.0, 60), (100.0, 80))
+  site = site_of("f.")
+  species = Species { ..two_species()[weira], palatability }
+  var stand = Stand.new(1, List.filled(10_000, tree(weira, 1, 0, 0.5))), rng = random.new(1)
+  conditions = Conditions { is_dry_year: false, grazing: site.map.map_squares(_ => 0.8) }
+  pass_year(edit stand, site, [species], conditions, edit rng)
+  expect (stand.accounts[weira].died_of(:grazing) - 100 * lost).abs() < 150
+}
+
 test "inside the forest, livestock kill more of the seedlings that they like" {
   risks = two_species().map(species => grazing_risk(species, tree(weira, 0, 0, 0.5), mild))
   expect risks.map(risk => risk.to_fixed(3)) == ["0.270", "0.200"]

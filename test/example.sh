@@ -22,6 +22,19 @@ awk 'NR >= 10 && NR <= 29 { west = substr($0, 1, 12); gsub(/\./, "G", west); $0 
 test "$(tail -n 1 open-comparison)" = 'wide-wall: 135 m at line 10, column 8'
 sed -n 5p open-comparison | grep -q '^wall '
 
+# With no action, Bisana has fewer successors the more that livestock like it.
+bisana_successors() {
+  mkdir "liked-$1"
+  cp "$example/site.txt" "$example/trees.csv" "liked-$1"
+  sed "/^Bisana,/s/[0-9]*\$/$1/" "$example/species.csv" > "liked-$1/species.csv"
+  echo '{"grazing_percent": 75, "workdays_for": {"wall_metre": 1, "planting": 1, "watering": 1},
+    "offers": [], "plans": []}' > "liked-$1/parish.json"
+  "$PROGRAM" compare "liked-$1" --runs 100 | awk '$1 == "Bisana" { print $3 }'
+}
+
+echo "$(bisana_successors 0) $(bisana_successors 15) $(bisana_successors 66)" |
+  awk '{ exit !(NF == 3 && $1 > $2 && $2 > $3) }'
+
 # Output that can't be written exits with 3.
 if [ -w /dev/full ]; then
   code=0
