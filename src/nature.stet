@@ -84,6 +84,20 @@ fn grazing_risk(species: Species, tree: Tree, around: Surroundings) -> F64 {
   around.grazing * max(eaten, trampled)
 }
 
+// Wherever livestock graze, a seedling that they like more is at more risk. The millionths keep the
+// difference from being lost in rounding.
+pub proof fn palatability_counts(
+  liked: Species,
+  avoided: Species,
+  tree: Tree,
+  around: Surroundings,
+) {
+  require is_seedling(tree), 0.0 <= around.exposure <= 1.0, 1e-6 <= around.grazing <= 1.0
+  require liked.palatability - avoided.palatability >= 1e-6
+
+  claim grazing_risk(liked, tree, around) > grazing_risk(avoided, tree, around)
+}
+
 // A tree that's past the browse line has roots deep enough to last the dry season.
 fn drought_risk(species: Species, tree: Tree, around: Surroundings) -> F64 {
   if not is_seedling(tree) { return 0.0 }
