@@ -3,8 +3,6 @@
 ## Open questions about the spec
 - The spec gives no figures for shade, drought, grazing or wind. The ones used here are plausible for
   dry highland forest, but aren't fitted to field data. A forester should look them over.
-- Livestock kill at the greater of two rates, eating and trampling, so a palatability from 0 to 66 makes no
-  difference anywhere, and at the edge only one above 87 does. Should the two risks add up instead?
 - The spec doesn't say what a successor is. Here it's a tree that wasn't yet an adult at the survey,
   and is a living adult in year 100.
 - The spec doesn't say what blocks an entrance. Here a wall mustn't cut any way that's drawn on public
@@ -25,6 +23,8 @@
 9. The comparison's totals are those of the runs' year-by-year books.
 10. A wall with an opening over 20 m never shelters its patch as well as a whole one does, and every
     such opening is named.
+11. Wherever livestock graze, a seedling that they like more is at more risk than one that they like
+    less, all else being equal.
 
 ## Other rules that a user would notice
 - Planting goes to the brightest, most sheltered squares first, one seedling to a square. It skips a

@@ -14,12 +14,12 @@ Build it with `stet build`, and then try it on `example/`, an invented parish wi
 The comparison begins:
 
     Plan              Old trees replaced  Worst to best  Canopy ha  Planted  Workdays
-    wide-wall                        92%     89% to 96%       2.04      699      3411
-    wall                             85%     80% to 92%       1.42        0      1497
-    wall-plant                       81%     75% to 84%       1.46      742      1678
-    wall-plant-water                 78%     73% to 85%       1.45      593      2835
-    plant                            36%     29% to 45%       0.77     1380      1821
-    no-action                        19%      8% to 30%       0.53        0         0
+    wide-wall                        98%     96% to 99%       2.14      689      3384
+    wall-plant                       88%     80% to 98%       1.58      733      1639
+    wall-plant-water                 86%     82% to 93%       1.57      595      2844
+    wall                             85%     78% to 91%       1.59        0      1507
+    plant                            50%     44% to 55%       1.02     1380      1829
+    no-action                        29%     22% to 36%       0.89        0         0
 
 An **old tree** was an adult at the survey. A **successor** wasn't, and is a living adult in year 100.
 An old tree is **replaced** only by a successor of its own species, one for one, so planting that
@@ -69,13 +69,13 @@ corner, `height_m`, and `age` if it's known. A missing age is estimated from the
 | `lifespan` | the age by which about two thirds have died of old age |
 | `seedlings`, `spread_m` | how many sprout from one adult in a good year, given shelter, and how far away on average |
 | `light_need` | the percentage of daylight below which it starts to die of shade |
-| `drought_tolerance`, `palatability` | from 0 to 100: how well it bears drought, and how much livestock like it. Any palatability up to 66 gives the same results, since trampling then kills more than eating |
+| `drought_tolerance`, `palatability` | from 0 to 100: how well it bears drought, and how much livestock like it. Livestock kill half as many seedlings at a palatability of 0 as at 100, since they trample what they don't eat |
 
 **parish.json** has the rest:
 
 | Field | Meaning |
 |-|-|
-| `grazing_percent` | how many seedlings in 100 livestock kill each year on open pasture |
+| `grazing_percent` | how many seedlings in 100 livestock kill each year on open pasture, for a species of palatability 100 |
 | `dry_year_percent` | how many years in 100 are dry (20 by default) |
 | `wall_life_years` | how long a stretch of wall stands, on average, before it needs rebuilding (40) |
 | `workdays_for` | the cost of a `wall_metre`, of `planting` a seedling, and of `watering` one for a year |
@@ -89,6 +89,10 @@ Volunteers build or mend the wall, then water, then plant, while the workdays la
 shorter ones. Seedlings under 2 m die of grazing, drought and shade, and larger trees of shade, wind and
 age. A falling adult crushes young trees and leaves a bright gap. Adults scatter seed. Grazing, drought
 and wind are all harsher where the canopy around is open, so the edge moves inward as a forest thins.
+
+A seedling's yearly chance of being killed by livestock is the grazing on its square, after any wall,
+times (0.6 + 0.4 × exposure), times (0.5 + palatability / 200). Exposure runs from 0 under closed canopy
+to 1 in the open.
 
 The rates, in src/nature.stet, aren't fitted to field data. Use the results to compare plans, and not
 as a forecast.
@@ -112,6 +116,10 @@ at the figures that are handed over to be printed or drawn.
 - Each species' account for a year starts at the number of its living trees, and after adding those
   seeded and planted and taking away the deaths, ends at the number then living. The first year starts
   from the survey, and each later one from what the last left. The cause of each death is only tested.
+- Of two seedlings in the same surroundings, the one that livestock like more is at more risk from them.
+  That's for palatabilities at least a millionth apart, a grazing of one in a million or more, and an
+  exposure from 0 to 1. The size of the risk, working out a square's grazing and exposure, and that
+  seedlings die at that rate are only tested.
 
 **The work**
 - A year's planting uses no more seedlings of a species than were offered for that year, and its

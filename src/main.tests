@@ -120,7 +120,9 @@ test "a mistake exits with 1, and a bad option or a missing file with 2" with sc
 
 test "compare ranks the plans, and names a species that has no successors" with scenarios {
   with_sample(() => {
-    write_file("p/species.csv", samples.species_csv.replace("300,3,", "300,0,"))
+    // Weira bears no seed, and livestock like bisana too well for any to last without a wall.
+    species_csv = samples.species_csv.replace("300,3,", "300,0,").replace("70,10\n", "70,100\n")
+    write_file("p/species.csv", species_csv)
     lines =
       run_command("compare p --runs 4").stdout.lines().map(line => line.words().list().join(" "))
     expect lines[0].starts_with("The survey has 4 old trees")

@@ -17,7 +17,7 @@ const crushing_chance = 0.4
 
 pub data Conditions {
   is_dry_year: Bool,
-  // For each square, the chance that livestock kill a seedling that they like, if it's in the open.
+  // For each square, the chance that livestock kill a seedling of palatability 100 in the open.
   grazing: Grid<F64>,
   // The positions in the stand of the trees that are watered this year.
   watered: Set<Int> = Set(),
@@ -76,12 +76,10 @@ fn fate(species: Species, tree: Tree, around: Surroundings, edit rng: Rng) -> Fa
 }
 
 // Livestock come in from the pasture, so they graze the heart of the forest less. They trample even
-// the seedlings that they won't eat, and do so most in the open.
+// the seedlings that they won't eat, so those run half the risk of the ones that they like best.
 fn grazing_risk(species: Species, tree: Tree, around: Surroundings) -> F64 {
   if not is_seedling(tree) { return 0.0 }
-  eaten = species.palatability / 100.0 * (0.6 + 0.4 * around.exposure)
-  trampled = 0.4 + 0.6 * around.exposure
-  around.grazing * max(eaten, trampled)
+  around.grazing * (0.6 + 0.4 * around.exposure) * (0.5 + species.palatability / 200.0)
 }
 
 // Wherever livestock graze, a seedling that they like more is at more risk. The millionths keep the

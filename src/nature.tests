@@ -44,11 +44,13 @@ test "shade that a tolerant seedling can bear kills a light-demanding one" {
   expect shade_risk(two_species()[bisana], tree(bisana, 0, 0, 0.5), shade) > 0.3
 }
 
-test "in the open, livestock kill seedlings of any species at the given rate" {
+test "in the open, livestock kill each species' seedlings at its own share of the given rate" {
   trees = List.filled(2000, tree(weira, 0, 0, 0.5)) + List.filled(2000, tree(bisana, 0, 0, 0.5))
-  for account in after_years(1, forest_site(1), trees, grazing: 0.5).accounts {
-    expect 930 < account.died_of(:grazing) < 1070
-  }
+  accounts = after_years(1, forest_site(1), trees, grazing: 0.5).accounts
+
+  // Palatabilities of 90 and 10 lose 95% and 55% of the 1,000 that the rate would kill.
+  expect 880 < accounts[weira].died_of(:grazing) < 1020
+  expect 480 < accounts[bisana].died_of(:grazing) < 620
 }
 
 test "at 80% grazing, open pasture loses 40, 60 and 80 seedlings in 100, by their palatability" {
@@ -63,7 +65,14 @@ test "at 80% grazing, open pasture loses 40, 60 and 80 seedlings in 100, by thei
 
 test "inside the forest, livestock kill more of the seedlings that they like" {
   risks = two_species().map(species => grazing_risk(species, tree(weira, 0, 0, 0.5), mild))
-  expect risks.map(risk => risk.to_fixed(3)) == ["0.270", "0.200"]
+  expect risks.map(risk => risk.to_fixed(3)) == ["0.285", "0.165"]
+}
+
+test "a seedling of palatability 100 runs from 60% of the grazing to all of it, by its exposure" {
+  (exposure, risk) = each((0.0, "0.300"), (0.25, "0.350"), (0.5, "0.400"), (1.0, "0.500"))
+  species = Species { ..two_species()[weira], palatability: 100.0 }
+  around = Surroundings { ..mild, exposure }
+  expect grazing_risk(species, tree(weira, 0, 0, 0.5), around).to_fixed(3) == risk
 }
 
 test "only adults bear seed" {

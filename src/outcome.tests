@@ -70,11 +70,22 @@ test "of two plans that replace as many trees, the one with less work comes firs
 }
 
 test "under heavy grazing, a wall is best, and planting without one is wasted work" {
-  outcomes = compare(small_study(), 1, 10)
+  var sample = small_study()
+  sample.species[bisana].palatability = 100.0  // So that no luck saves one without a wall.
+  outcomes = compare(sample, 1, 10)
   expect outcomes.map(outcome => outcome.layout.plan.name) == ["all", "no-action", "plant"]
   expect outcomes[1].runs.sum(run => run.replaced) == outcomes[2].runs.sum(run => run.replaced)
-  expect outcomes[0].losses(small_study()).is_empty()
-  expect outcomes[1].losses(small_study())[0].species == weira
+  expect outcomes[0].losses(sample).is_empty()
+  expect outcomes[1].losses(sample)[0].species == weira
+}
+
+test "under heavy grazing, only a species that livestock avoid can last without a wall" {
+  outcomes = compare(small_study(), 1, 10)
+  expect outcomes[0].layout.plan.name == "all" and outcomes[0].losses(small_study()).is_empty()
+  for unwalled in outcomes[1..] {
+    expect unwalled.losses(small_study())[0] == Loss { species: weira, runs: 10 }
+    expect unwalled.runs.any(run => run.successors[bisana] > 0)
+  }
 }
 
 test "a species that neither seeds nor is planted is lost in every run" {

@@ -20,7 +20,7 @@ awk 'NR >= 10 && NR <= 29 { west = substr($0, 1, 12); gsub(/\./, "G", west); $0 
   { print }' "$example/site.txt" > open/site.txt
 "$PROGRAM" compare open > open-comparison
 test "$(tail -n 1 open-comparison)" = 'wide-wall: 135 m at line 10, column 8'
-sed -n 5p open-comparison | grep -q '^wall '
+sed -n 8p open-comparison | grep -q '^wide-wall '  # It's below the three closed walls.
 
 # With no action, Bisana has fewer successors the more that livestock like it.
 bisana_successors() {
