@@ -1,13 +1,7 @@
 # Notes
 
 ## Open questions about the spec
-- The spec gives no figures for shade, drought, grazing or wind. The ones used here are plausible for
-  dry highland forest, but aren't fitted to field data. A forester should look them over.
-- The spec doesn't say what a successor is. Here it's a tree that wasn't yet an adult at the survey,
-  and is a living adult in year 100.
-- The spec doesn't say what blocks an entrance. Here a wall mustn't cut any way that's drawn on public
-  ground, and each entrance has to lead inside it. A patch of forest that no entrance leads into is given
-  a gate at a place that the program chooses. Should such a map be refused instead?
+None.
 
 ## Rules that must always hold
 1. Nothing is planted on a path, a grave or a gathering place.
@@ -34,11 +28,14 @@
   watered first, and watering stops once a tree reaches 2 m.
 - A wall runs along the sides of squares, in sections of 5 m, so a curved one is costed as a staircase.
   Gates cost nothing. A forest that's in separate patches gets a wall around each.
+- A wall blocks an entrance if the entrance doesn't lead inside it, or if it cuts a way that's drawn on
+  public ground.
 - Each path from an entrance gets a gate into each patch whose wall it comes up to, at the nearest place,
   unless it already leads in. If none of its paths meets a wall, an entrance that stands back gets a gate
   in the nearest section.
-- A patch that would have no gate gets one, on a path if one meets it, and as near an entrance as it can be.
-  Otherwise a path that ends at the forest's edge with no entrance gets no gate.
+- A map isn't refused for having a patch that no entrance leads into. A patch that would have no gate gets
+  one, on a path if one meets it, and as near an entrance as it can be. Otherwise a path that ends at the
+  forest's edge with no entrance gets no gate.
 - A whole wall stops 92% of the grazing inside it. One with a tenth missing stops under half of that.
   Each patch is sheltered by its own wall alone. Sections are built and mended from north to south.
 - Two patches that touch at a corner have separate openings, even where their gates meet.

@@ -94,8 +94,8 @@ A seedling's yearly chance of being killed by livestock is the grazing on its sq
 times (0.6 + 0.4 × exposure), times (0.5 + palatability / 200). Exposure runs from 0 under closed canopy
 to 1 in the open.
 
-The rates, in src/nature.stet, aren't fitted to field data. Use the results to compare plans, and not
-as a forecast.
+The rates, in src/nature.stet, are assumptions, and aren't fitted to field data. Use the results to compare
+plans, and not as a forecast.
 
 ## What's proved, and what's tested
 The proofs hold for any map, offer and plan once they've been read, in any run that finishes. They stop
@@ -109,6 +109,7 @@ at the figures that are handed over to be printed or drawn.
   place, grave or church), or closes one off at the edge of the map. So a way that's drawn on public
   ground stays open. It's only tested that each entrance has such a way from outside, that its paths
   get a gate where they end at the wall, that nothing is shut in, and that the wall goes all the way round.
+  Finding its openings, naming the wide ones, and the shelter that they cost are only tested too.
 
 **The trees**
 - A year's work leaves every living tree as it was, and adds just the seedlings in that year's record.
