@@ -1,5 +1,4 @@
 // A map of the forest as SVG, with a circle for each crown. Its units are metres.
-import arrays
 import markup
 import random
 import ./canopy
@@ -101,7 +100,8 @@ fn crown_shape(study: Study, tree: Tree) -> Html {
 }
 
 fn wall_shape(side: Side) -> Html {
-  [(x1, y1), (x2, y2)] =
-    arrays.map(side.ends(), end => (end.column * square_metres, end.row * square_metres))
+  [from, to] = side.ends()
+  (x1, y1) = (from.column * square_metres, from.row * square_metres)
+  (x2, y2) = (to.column * square_metres, to.row * square_metres)
   "<line x1='{x1}' y1='{y1}' x2='{x2}' y2='{y2}'/>"
 }
