@@ -12,18 +12,25 @@ None.
    died, are exactly the trees at the end.
 5. No year's planting uses more seedlings of a species than the parish offered for that year.
 6. No year's walling, watering and planting together use more workdays than the parish offered.
-7. A species that's left with no successors is named.
+7. A species that's left with no successors is named, if it was surveyed or the plan sets out to plant it.
 8. The walling, watering and planting that are done are exactly those that the books pay for.
 9. The comparison's totals are those of the runs' year-by-year books.
 10. A wall with an opening over 20 m never shelters its patch as well as a whole one does, and every
     such opening is named.
 11. Wherever livestock graze, a seedling that they like more is at more risk than one that they like
     less, all else being equal.
+12. Planting to a target never takes a species past it, or puts a seedling in less light than it needs.
+13. A sheet lists exactly the walling, planting and watering that the year's books pay for.
+14. A plan with no target fares exactly as it did before there were targets.
 
 ## Other rules that a user would notice
 - Planting goes to the brightest, most sheltered squares first, one seedling to a square. It skips a
   square with under 25% of daylight, a planted tree, or any tree of 2 m or more.
-- Each seedling planted is of the species with the fewest trees that aren't old, among those in stock.
+- With no target, each seedling planted is of the species with the fewest trees that aren't old, among
+  those in stock. With one, it's of the species with the fewest heirs per old tree, among those that suit
+  the square, and a square that none suits is passed over.
+- A target limits only planting. Wild trees that reach 2 m may take a species past it.
+- `heirs_per_old_tree` can't be `null`. A plan with no target leaves it out.
 - A plan that waters plants only what it can water that year. When workdays are short, the youngest are
   watered first, and watering stops once a tree reaches 2 m.
 - A wall runs along the sides of squares, in sections of 5 m, so a curved one is costed as a staircase.
@@ -45,11 +52,13 @@ None.
 - Trees of exactly the same height don't shade each other.
 - The land beyond the map is taken to be treeless, and seed that falls there is lost.
 - Every plan meets the same dry years in the same run.
-- A species that wasn't surveyed can be named as having no successors only under a plan that includes it,
-  and is offered some in its planting years. That's so even if the workdays or the room run out first.
+- A species that wasn't surveyed can be named as having no successors only under a plan that has no
+  target, includes it, and is offered some in its planting years. That's so even if the workdays or the
+  room run out first.
+- A sheet lists a seedling that's planted or watered that year even if it dies before the year ends.
 - Plans that replace the same share of the old trees are ranked by fewer workdays.
 - The report maps each plan's middle run, or the worse of the two middle ones.
-- A control character in a name is printed as U+FFFD, though a line break is kept in the ledger and report.
+- A control character in a name is printed as U+FFFD, though a line break is kept in CSV and the report.
 - The terminal map draws a wall on the squares just outside it.
 - A survey with no adult tree is refused, since there's no old canopy to replace.
 - Figures that no tree could have are refused as being in the wrong unit: heights and crowns over 150 m,
