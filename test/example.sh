@@ -66,6 +66,20 @@ for plan in no-action plant wall wall-plant wall-plant-water wide-wall; do
   check_work "$example" "$plan"
 done
 
+# A plan with no target fares as it did before there were targets. These are the checksums of its
+# books and its last map from then.
+check_unchanged() {
+  for command in ledger work map; do "$PROGRAM" "$command" "$example" "$1"; done > "printed-$1"
+  test "$(cksum < "printed-$1")" = "$2"
+}
+
+check_unchanged no-action '2467903558 30899'
+check_unchanged plant '702136880 31603'
+check_unchanged wall '1007572951 32581'
+check_unchanged wall-plant '313849275 33048'
+check_unchanged wall-plant-water '2877443012 33185'
+check_unchanged wide-wall '447462755 33525'
+
 mkdir large
 cp "$example/species.csv" "$example/parish.json" large
 awk 'BEGIN {
