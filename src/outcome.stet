@@ -95,7 +95,7 @@ fn run(study: Study, layout: Layout, luck: Luck) -> Run {
   Run {
     luck,
     successors,
-    replaced: count_replaced(count_old(study), successors),
+    replaced: count_replaced(study.count_old(), successors),
     canopy_ha: canopy_hectares(study, grown.stand.trees),
     planted: grown.planted,
     workdays: grown.workdays,
@@ -109,13 +109,6 @@ pub fn is_successor(species: Species, tree: Tree) -> Bool {
 fn count_successors(all_species: [Species], trees: [Tree]) -> List<Int> {
   List.filled_by(all_species.size, id => {
     trees.count(tree => tree.species == id and is_successor(all_species[id], tree))
-  })
-}
-
-// How many adults of each species the survey found.
-pub fn count_old(study: Study) -> List<Int> {
-  List.filled_by(study.species.size, id => {
-    study.survey.count(tree => tree.species == id and tree.origin is :surveyed_old)
   })
 }
 

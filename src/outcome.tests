@@ -26,7 +26,7 @@ test "a successor is an adult that wasn't one at the survey" {
 }
 
 test "a glut of one species doesn't replace another" {
-  expect count_old(small_study()) == [3, 1]
+  expect small_study().count_old() == [3, 1]
   expect count_replaced([3, 1], [0, 500]) == 1
   expect count_replaced([3, 1, 0], [2, 1, 9]) == 3
 }

@@ -25,3 +25,10 @@ pub fn read<E>(contents: fn(Str) -> Text fails E) -> Study {
 
   Study { site: land, species: all_species, survey: trees, parish: wishes }
 }
+
+// How many adults of each species the survey found.
+pub fn Study.count_old(self) -> List<Int> {
+  List.filled_by(@species.size, id => {
+    @survey.count(tree => tree.species == id and tree.origin is :surveyed_old)
+  })
+}

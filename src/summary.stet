@@ -8,7 +8,7 @@ import ./study { Study }
 pub type Table = List<List<Text>>
 
 pub fn introduction(study: Study, outcomes: [Outcome]) -> Text {
-  old_trees = outcome.count_old(study).sum().with_noun("old tree", "old trees")
+  old_trees = study.count_old().sum().with_noun("old tree", "old trees")
   canopy_ha = outcome.canopy_hectares(study, study.survey).to_fixed(2)
   runs = outcomes[0].runs.size.with_noun("run", "runs")
   "The survey has {old_trees}, with {canopy_ha} ha of canopy.\n"
@@ -39,7 +39,7 @@ pub const successors_caption = "Successors: trees that have grown into adults si
 pub fn successors_table(study: Study, outcomes: [Outcome]) -> Table {
   var rows: Table = [["Species", "Old trees"]]
   for result in outcomes { rows[0].push(result.layout.plan.name) }
-  for id, old_trees in outcome.count_old(study) {
+  for id, old_trees in study.count_old() {
     var row: List<Text> = [study.species[id].name, "{old_trees}"]
     for result in outcomes {
       row.push(result.mean(run => F64(run.successors[id])).to_fixed(1))
@@ -92,7 +92,7 @@ pub fn replaced(study: Study, result: Outcome) -> Text {
 }
 
 fn percent_of_old(study: Study, trees: F64) -> Text {
-  "{(100.0 * trees / F64(outcome.count_old(study).sum())).to_fixed(0)}%"
+  "{(100.0 * trees / F64(study.count_old().sum())).to_fixed(0)}%"
 }
 
 fn aligned(rows: Table) -> Text {
