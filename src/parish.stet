@@ -12,6 +12,7 @@ type OfferedDays = Workdays where it >= 0, "can't be negative"
 type Count = Int where it >= 0, "can't be negative"
 type Cost = Workdays where 0 < it <= 1000, "must be from 0.01 to 1000"
 type Life = Int where it >= 1, "must be at least 1"
+pub type HeirsPerOldTree = Int where 1 <= it <= 100, "must be a whole number from 1 to 100"
 
 // The workdays that it takes to build a metre of wall, to plant a seedling, and to water one
 // through a dry season.
@@ -36,6 +37,7 @@ pub data Planting {
   from_year: Year = 1,
   to_year: Year = last_year,
   watering_years: Count = 0,
+  heirs_per_old_tree: HeirsPerOldTree? = none,  // none for a plan with no target
 } where from_year <= to_year, "from_year is after to_year"
 
 pub data Parish {
@@ -55,13 +57,22 @@ pub const no_action = "no-action"
 pub fn read(text: Str, all_species: [Species]) -> Parish {
   claim if succeeds { has_no_overlap(result.offers) }
 
-  var parish = json.decode_strict<Parish>(text.trim_prefix("\u{feff}")) catch e {
-    fail Mistake { message: "{e}" }
-  }
-
+  var parish = decode(text.trim_prefix("\u{feff}")) catch e { fail Mistake { message: "{e}" } }
   check_offers(parish.offers, all_species)
   parish.plans.insert(0, Plan { name: no_action })
   check_plans(parish.plans, all_species)
+  parish
+}
+
+fn decode(text: Str) -> Parish {
+  parish = json.decode_strict<Parish>(text)
+
+  // Decoding takes a null for a field that's left out, but a target can only be a number.
+  document = json.parse(text)
+  for plan in document.at("plans").items() {
+    if plan.at("planting").get("heirs_per_old_tree") is some(target) { _ = target.int() }
+  }
+
   parish
 }
 

@@ -50,3 +50,26 @@ test "two offers can't share even one year" {
   single = `{"from_year": Y, "to_year": Y, "workdays": 9}`.replace("Y", "{year}")
   expect mistake_in("{whole},{single}", "") == "more than one offer covers year {year}"
 }
+
+fn plan_with_target(target: Str) -> Text {
+  `{"name": "a", "planting": {"zone": "gaps", "heirs_per_old_tree": N}}`.replace("N", target)
+}
+
+test "a planting may have from 1 to 100 heirs per old tree" {
+  heirs = each(1, 3, 100)
+  expect read_with("", plan_with_target("{heirs}")).plans[1].planting?.heirs_per_old_tree == heirs
+}
+
+test "any other target is a mistake" {
+  expect mistake_in("", plan_with_target(each("0", "-1", "101")))
+    == `"plans[0].planting.heirs_per_old_tree": must be a whole number from 1 to 100`
+
+  target = each("2.5", `"3"`, "true", "null", "[3]", "99999999999999999999")
+  expect mistake_in("", plan_with_target(target))
+    .starts_with(`"plans[0].planting.heirs_per_old_tree": `)
+}
+
+test "the fields that could be null before there were targets still can be" {
+  expect mistake_in("", `{"name": "a", "wall": null, "planting": null}`) == "none"
+  expect mistake_in("", `{"name": "a", "planting": {"zone": "gaps", "species": null}}`) == "none"
+}
