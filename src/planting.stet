@@ -1,7 +1,8 @@
 // Where seedlings go, and which species go there.
-import ./canopy
+import ./canopy { Canopy }
 import ./grid { Square }
-import ./parish { Offer, Planting, Zone }
+import ./heirs
+import ./parish { HeirsPerOldTree, Offer, Planting, Zone }
 import ./site { Site, is_beside_entrance, is_soil }
 import ./stand { SpeciesId, Tree, census }
 import ./study { Study }
@@ -48,8 +49,17 @@ fn is_edge(site: Site, line: Line?, square: Square) -> Bool {
   false
 }
 
+// What decides whether a species gets the next square. Under a plan with no target, every young
+// tree counts, and the species are weighed equally and suit any light.
+data Candidate {
+  most: Int,   // how many more may be planted this year
+  young: Int,  // with a target, only the heirs
+  old_trees: Int = 1,
+  light_need: F64 = 0.0,  // as a share of daylight
+}
+
 // Chooses up to `limit` seedlings, one to a square of `land`. Each is of the species that's then
-// shortest of young trees, among those that are still in stock.
+// shortest of young trees, among those that suit the square.
 pub fn choose(
   study: Study,
   planting: Planting,
@@ -65,47 +75,82 @@ pub fn choose(
   claim every seedling in result { is_planted_seedling(seedling) }
   claim is_within_stock(study, offer, result)
 
-  var stock = study.species.map(species => {
+  stock = study.species.map(species => {
     if planting.includes(species) { offer.seedlings_of(species) } else { 0 }
   })
 
-  var young = List.filled(study.species.size, 0), seedlings = List<Tree>()
-  for tree in trees {
-    if tree.origin is not :surveyed_old { young[tree.species] += 1 }
+  var candidates = match planting.heirs_per_old_tree {
+    some(per_old_tree) => with_target(study, stock, trees, per_old_tree)
+    none => without_target(stock, trees)
   }
 
-  for square in best_first(study, land, trees) {
-    invariant stock.size == study.species.size and every id in 0..stock.size {
-      0 <= stock[id] <= offer.seedlings_of(study.species[id]) - census(seedlings, id)
+  (crowns, _) = canopy.measure(study.site, study.species, trees)
+  var seedlings = List<Tree>()
+  for square in best_first(crowns, land, trees) {
+    invariant candidates.size == study.species.size and every id in 0..candidates.size {
+      0 <= candidates[id].most <= offer.seedlings_of(study.species[id]) - census(seedlings, id)
     }
 
-    if seedlings.size == limit { break }
+    if seedlings.size == limit or candidates.all(candidate => candidate.most == 0) { break }
     if not study.site.may_plant(square) { continue }
-    species = scarcest(stock, young) else break
-    stock[species] -= 1
-    young[species] += 1
+    species = scarcest(candidates, crowns.floor_light.at(square)) else continue
+    candidates[species].most -= 1
+    candidates[species].young += 1
     seedlings.push(Tree { species, square, origin: :planted, height_m: nursery_height_m, age: 1 })
   }
 
   seedlings
 }
 
-fn scarcest(stock: [Int], young: [Int]) -> SpeciesId? {
-  claim if result is some(id) { id < stock.size and stock[id] > 0 }
+fn with_target(
+  study: Study,
+  stock: [Int],
+  trees: [Tree],
+  per_old_tree: HeirsPerOldTree,
+) -> List<Candidate> {
+  old_trees = study.count_old()
+  targets = heirs.targets(study, per_old_tree)
+  living = heirs.count(study, trees)
+  List.filled_by(stock.size, id => Candidate {
+    most: min(stock[id], max(targets[id] - living[id], 0)),
+    young: living[id],
+    old_trees: old_trees[id],
+    light_need: study.species[id].light_need / 100.0,
+  })
+}
+
+fn without_target(stock: [Int], trees: [Tree]) -> List<Candidate> {
+  var young = List.filled(stock.size, 0)
+  for tree in trees {
+    if tree.origin is not :surveyed_old { young[tree.species] += 1 }
+  }
+
+  List.filled_by(stock.size, id => Candidate { most: stock[id], young: young[id] })
+}
+
+// Of the species that suit a square with this light, the first with the fewest young per old tree.
+fn scarcest(candidates: [Candidate], light: F64) -> SpeciesId? {
+  claim if result is some(id) { id < candidates.size and candidates[id].most > 0 }
 
   var best: SpeciesId? = none
-  for id, left in stock {
-    if left > 0 and (best is not some(other) or young[id] < young[other]) { best = id }
+  for id, candidate in candidates {
+    suits = candidate.most > 0 and light >= candidate.light_need
+    if suits and (best is not some(other) or candidate.is_scarcer_than(candidates[other])) {
+      best = id
+    }
   }
 
   best
 }
 
+fn Candidate.is_scarcer_than(self, other: Candidate) -> Bool {
+  @young * other.old_trees < other.young * @old_trees
+}
+
 // The vacant squares with enough light, brightest and most sheltered first. Wild seedlings don't
 // fill a square, since few of them last.
-fn best_first(study: Study, land: [Square], trees: [Tree]) -> List<Square> {
-  (crowns, _) = canopy.measure(study.site, study.species, trees)
-  var is_taken = study.site.map.map_squares(_ => false)
+fn best_first(crowns: Canopy, land: [Square], trees: [Tree]) -> List<Square> {
+  var is_taken = crowns.floor_light.map_squares(_ => false)
   for tree in trees {
     if tree.origin is :planted or not canopy.is_seedling(tree) { is_taken.at(tree.square) = true }
   }

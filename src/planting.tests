@@ -67,7 +67,8 @@ test "the brightest and most sheltered squares are planted first" {
   trees = closed_forest(sample.site)
     .filter(tree => { tree.square.column < 10 and tree.square.metres_to(gap) > 9.0 })
 
-  expect best_first(sample, [open, shaded_rim, gap], trees) == [gap, shaded_rim, open]
+  (crowns, _) = canopy.measure(sample.site, sample.species, trees)
+  expect best_first(crowns, [open, shaded_rim, gap], trees) == [gap, shaded_rim, open]
 }
 
 test "a square needs a quarter of the daylight" {
@@ -77,8 +78,9 @@ test "a square needs a quarter of the daylight" {
   var lights = List<F64>()
   for decimetres in 100..=200 {
     trees = List.filled(3, tree(weira, 0, 1, F64(decimetres) / 10.0))
-    light = canopy.measure(sample.site, sample.species, trees).0.floor_light.at(middle)
-    expect best_first(sample, [middle], trees).has(middle) == (light >= 0.25)
+    (crowns, _) = canopy.measure(sample.site, sample.species, trees)
+    light = crowns.floor_light.at(middle)
+    expect best_first(crowns, [middle], trees).has(middle) == (light >= 0.25)
     lights.push(light)
   }
 
@@ -98,4 +100,46 @@ test "old trees don't count toward a species' young ones" {
     tree(bisana, 2, 2, 0.5),
   ]
   expect chosen(trees, offer_of(9, 9), 1)[0].species == weira
+}
+
+// The sample has three old weiras and one old bisana.
+fn species_chosen(trees: [Tree], offer: Offer, heirs_per_old_tree: HeirsPerOldTree) -> List<Int> {
+  chosen(trees, offer, 99, Planting { zone: :gaps, heirs_per_old_tree })
+    .map(seedling => Int(seedling.species))
+}
+
+test "with a target, the fewest heirs per old tree go first, and a tie goes by species.csv" {
+  expect species_chosen([], offer_of(99, 99), 2)
+    == [weira, bisana, weira, weira, weira, bisana, weira, weira]
+  expect species_chosen([], offer_of(2, 99), 2) == [weira, bisana, weira, bisana]
+}
+
+test "heirs count toward a target, and wild seedlings don't" {
+  trees = [
+    tree(weira, 2, 2, 0.5, :planted),
+    tree(weira, 2, 3, 2.0),
+    tree(weira, 2, 3, 1.9),
+    tree(bisana, 0, 0, 2.0, :surveyed_young),
+    tree(bisana, 0, 0, 2.0),
+  ]
+  expect species_chosen(trees, offer_of(99, 99), 1) == [weira]
+}
+
+test "a square that's too dark for every species is passed over, and planting goes on" {
+  // The gap's rim is more sheltered than the open strip in the east, but it's partly shaded.
+  var sample = Study { ..small_study(), site: forest_site(15) }
+  (gap, shaded_rim, open) =
+    (Square { column: 5, row: 7 }, Square { column: 5, row: 6 }, Square { column: 14, row: 7 })
+  trees = closed_forest(sample.site)
+    .filter(tree => { tree.square.column < 10 and tree.square.metres_to(gap) > 9.0 })
+
+  sample.species[weira].light_need = 100.0
+  squares = [Planting { zone: :gaps, heirs_per_old_tree: 1 }, Planting { zone: :gaps }].map(
+    planting => {
+      choose(sample, planting, [open, shaded_rim, gap], trees, offer_of(9, 0), 9)
+        .map(seedling => seedling.square)
+    }
+  )
+
+  expect squares == [[gap, open], [gap, shaded_rim, open]]
 }
