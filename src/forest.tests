@@ -1,7 +1,9 @@
+import ./canopy
 import ./grid { Square }
 import ./openings { open_study, stretches_of }
 import ./parish { Offer, Plan, Planting, Walling, Workdays, Zone }
 import ./samples { bisana, small_study, tree, weira }
+import ./targets { each_year, modelled, target_study }
 import ./wall { Line }
 
 fn records(sample: Study, plan: Plan, luck: Luck) -> List<Record> {
@@ -268,4 +270,39 @@ test "the share of dry years is the parish's" {
   sample.parish.dry_year_percent = F64(percent)
   years = records(sample, Plan { name: "any" }, Luck { seed: 1, run: 1 })
   expect years.count(record => record.is_dry) == percent
+}
+
+test "in any parish, planting to a target agrees with a slow model" (seed: Int) {
+  set_time_limit(120s)
+  sample = target_study(seed)
+  each_year(sample, Luck { seed, run: 1 }, (before, record) => {
+    expect record.work.planted == modelled(sample, before, record).planted
+  })
+}
+
+// The light is what each seedling then meets, once they're all in the ground.
+test "in any parish, no species is planted past its target, or where shade could kill it" {
+  set_time_limit(120s)
+  var planted = 0, reached = 0
+  for seed in 0..100 {
+    sample = target_study(seed)
+    per_old_tree = sample.parish.plans[0].planting?.heirs_per_old_tree else panic("it has a target")
+    each_year(sample, Luck { seed, run: 1 }, (before, record) => {
+      after = before + record.work.planted
+      (_, light) = canopy.measure(sample.site, sample.species, after)
+      for at in before.size..after.size {
+        id = after[at].species
+        old_trees = sample.survey.count(tree => tree.species == id and tree.height_m >= 8.0)
+        heirs = after
+          .filter(tree => tree.species == id and tree.origin is not :surveyed_old)
+          .count(tree => tree.origin is :planted or tree.height_m >= 2.0)
+        expect heirs <= per_old_tree * old_trees
+        expect light[at] >= max(sample.species[id].light_need / 100.0, 0.25)
+        planted += 1
+        if heirs == per_old_tree * old_trees { reached += 1 }
+      }
+    })
+  }
+
+  expect planted > 1000 and reached > 300
 }
