@@ -320,3 +320,47 @@ test "a plan's name can't break the line that names its opening" with scenarios 
       .ends_with(openings_heading + "wide\u{fffd}wall: 30 m at line 3, column 3\n")
   })
 }
+
+// With this offer and plan, and no livestock, no dry years and a wall that never crumbles.
+fn write_quiet_parish(offer: Str, plan: Str) {
+  write_file("p/parish.json", quiet_parish_json.replace("OFFER", offer).replace("PLAN", plan))
+}
+
+const quiet_parish_json = `
+  {
+    "grazing_percent": 0, "dry_year_percent": 0, "wall_life_years": 1000000000,
+    "workdays_for": {"wall_metre": 1, "planting": 0.5, "watering": 0.25},
+    "offers": [OFFER], "plans": [PLAN]
+  }
+  `
+
+test "a plan with a target neither plants nor names a species that wasn't surveyed" with scenarios {
+  with_sample(() => {
+    write_file("p/site.txt", "fff\nfff\n")
+    write_file("p/trees.csv", "species,east_m,south_m,height_m,age\nTid,2,2,2,50\n")
+    figures = "2,150,1,1,1,0,0,0,100,100"
+    write_file("p/species.csv", "{samples.species_header}Tid,{figures}\nZigba,{figures}\n")
+    write_quiet_parish(
+      `{"from_year": 1, "to_year": 100, "workdays": 10, "seedlings": {"Zigba": 5}}`,
+      `{"name": "heirs", "planting": {"zone": "gaps", "heirs_per_old_tree": 3}}`,
+    )
+    expect run_command("compare p --runs 2").stdout == """
+      The survey has 1 old tree, with 0.00 ha of canopy.
+      These are the averages of 2 runs of each plan at year 100, with the best plan first.
+
+      Plan       Old trees replaced  Worst to best  Canopy ha  Planted  Workdays
+      no-action                  0%       0% to 0%       0.00        0         0
+      heirs                      0%       0% to 0%       0.00        0         0
+
+      Successors: trees that have grown into adults since the survey
+      Species  Old trees  no-action  heirs
+      Tid              1        0.0    0.0
+      Zigba            0        0.0    0.0
+
+      Species with no successors, and in how many runs
+      no-action  Tid (2 of 2)
+      heirs      Tid (2 of 2)
+
+      """
+  })
+}

@@ -152,12 +152,13 @@ pub fn Outcome.typical_run(self) -> Run {
 }
 
 // The species that were left without a successor in any run, the surest losses first. One that
-// wasn't surveyed counts only if the plan is to plant it.
+// wasn't surveyed counts only if the plan is to plant it, which a plan with a target never is.
 pub fn Outcome.losses(self, study: Study) -> List<Loss> {
   claim every id in 0..study.species.size {
     result.any(loss => loss.species == id)
       == ((study.survey.any(tree => tree.species == id)
-          or study.parish.supplies(@layout.plan, study.species[id]))
+          or (@layout.plan.planting?.heirs_per_old_tree is none
+            and study.parish.supplies(@layout.plan, study.species[id])))
         and @runs.any(run => run.successors[id] == 0))
   }
 
@@ -165,14 +166,15 @@ pub fn Outcome.losses(self, study: Study) -> List<Loss> {
     loss.runs == @runs.count(run => run.successors[loss.species] == 0)
   }
 
+  has_target = @layout.plan.planting?.heirs_per_old_tree is not none
   List
     .filled_by(study.species.size, species => {
       Loss { species, runs: @runs.count(run => run.successors[species] == 0) }
     })
     .filter(loss => {
       is_surveyed = study.survey.any(tree => tree.species == loss.species)
-      loss.runs > 0
-        and (is_surveyed or study.parish.supplies(@layout.plan, study.species[loss.species]))
+      is_supplied = study.parish.supplies(@layout.plan, study.species[loss.species])
+      loss.runs > 0 and (is_surveyed or (is_supplied and not has_target))
     })
     .sorted_by(loss => -loss.runs)
 }

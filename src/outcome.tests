@@ -1,4 +1,4 @@
-import ./parish { Offer, Plan, Planting }
+import ./parish { HeirsPerOldTree, Offer, Plan, Planting }
 import ./samples { bisana, small_study, tree, two_species, weira }
 
 fn outcome_of(name: Str, replaced: [Int], workdays: Int) -> Outcome {
@@ -109,12 +109,27 @@ test "a species that a plan brings in, and whose seedlings all die, is named" {
   expect outcome.losses(sample).has(Loss { species: 2, runs: 2 })
 }
 
+test "a plan with a target names a species with no old trees only if it was surveyed" {
+  var sample = small_study()
+  sample.species.push(Species { ..sample.species[weira], name: "tid" })
+  sample.parish.offers[0].seedlings["tid"] = 4
+  sample.parish.grazing_percent = 100.0
+  is_surveyed = each(false, true)
+  if is_surveyed { sample.survey.push(tree(2, 0, 0, 0.5, :surveyed_young)) }
+  planting = Planting { zone: :gaps, species: ["tid"], heirs_per_old_tree: 3 }
+  sample.parish.plans = [Plan { name: "heirs", planting }]
+  outcome = copy compare(sample, 1, 2)[0]
+  expect outcome.runs.all(run => run.planted == 0 and run.successors[2] == 0)
+  expect outcome.losses(sample).any(loss => loss.species == 2) == is_surveyed
+}
+
 type Early = Int where 1 <= it <= 4
 
 // Each offer is for a year of its own, and has more than enough workdays.
 test "any species that lived in a run and left no successor is named, and no other" (
   offered: [Bool; 3],
   is_listed: Bool?,
+  heirs_per_old_tree: HeirsPerOldTree?,
   from_year: Early,
   more_years: Early,
 ) {
@@ -127,7 +142,8 @@ test "any species that lived in a run and left no successor is named, and no oth
   })
 
   species: List<Text>? = is_listed.map(is_tid => [if is_tid { "tid" } else { "weira" }])
-  planting = Planting { zone: :gaps, species, from_year, to_year: from_year + more_years - 1 }
+  to_year = from_year + more_years - 1
+  planting = Planting { zone: :gaps, species, from_year, to_year, heirs_per_old_tree }
   sample.parish.plans = [Plan { name: "no-action" }, Plan { name: "any", planting }]
   for outcome in compare(sample, 1, 1) {
     var lived = [false; 3]
