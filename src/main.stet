@@ -6,6 +6,7 @@ import system
 import ./books
 import ./forest { Luck, RunNumber }
 import ./mistake { Mistake }
+import ./needs
 import ./outcome
 import ./parish { last_year }
 import ./report
@@ -27,6 +28,7 @@ type Command =
   | map(folder: cli.File, plan: Text, MapOptions)  // draw the canopy in some year
   | ledger(folder: cli.File, plan: Text, OneRun)  // print each year's tree counts, as CSV
   | work(folder: cli.File, plan: Text, OneRun)  // print each year's work, as CSV
+  | needs(folder: cli.File, plan: Text, OneRun)  // print what each species lacks for its target
 
 data ManyRuns {
   runs: RunNumber = 20,  // how many futures to grow for each plan
@@ -86,6 +88,10 @@ fn answer(options: Options) -> Text {
     :work(folder, plan, choice) => {
       inputs = read_study(folder)
       books.work_diary(inputs, layout_named(inputs, plan), Luck { seed, run: choice.run })
+    }
+    :needs(folder, plan, choice) => {
+      inputs = read_study(folder)
+      needs.year_by_year(inputs, layout_named(inputs, plan), Luck { seed, run: choice.run })
     }
   }
 }

@@ -364,3 +364,103 @@ test "a plan with a target neither plants nor names a species that wasn't survey
       """
   })
 }
+
+// A strip of forest with old trees of four species, none of which grows much or bears seed. The
+// plan "heirs" plants its gaps, with these fields, and Warka isn't offered.
+fn write_strip(workdays: Int, fields: Str) {
+  write_file("p/site.txt", "............\nffff+fffffff\n............\n")
+  write_file("p/species.csv", samples.species_header + strip_species)
+  write_file("p/trees.csv", strip_trees)
+  offer = `{"from_year": 1, "to_year": 2, "workdays": DAYS, `
+    + `"seedlings": {"Weira": 9, "Tid": 9, "Wanza": 9, "Zigba": 9}}`
+  plan = `{"name": "heirs", "planting": {"zone": "gaps", FIELDS}}`
+  write_quiet_parish(offer.replace("DAYS", "{workdays}"), plan.replace("FIELDS", fields))
+}
+
+const strip_species = """
+  Weira,8,150,120,1,10000,0,0,10,100,90
+  Tid,8,150,120,1,10000,0,0,30,100,45
+  Wanza,8,150,120,1,10000,0,0,90,100,80
+  Warka,8,150,15,1,10000,0,0,50,100,95
+  Zigba,8,150,120,1,10000,0,0,6,100,60
+  """
+
+const strip_trees = """
+  species,east_m,south_m,height_m,age
+  Weira,2,7,12,100
+  Weira,17,7,10,100
+  Tid,32,7,14,100
+  Wanza,57,7,9,100
+  Warka,22,7,16,100
+  Weira,22,7,2,10
+  Tid,42,7,1.9,10
+  """
+
+test "needs says which species lack room, and which lack seedlings" with scenarios {
+  with_sample(() => {
+    write_strip(100, `"heirs_per_old_tree": 3, "to_year": 1`)
+    expect run_command("needs p heirs").stdout == """
+      year,species,target,heirs,planted,short,lacks
+      1,Weira,6,1,4,1,room
+      1,Tid,3,0,2,1,room
+      1,Wanza,3,0,1,2,room
+      1,Warka,3,0,0,3,seedlings
+
+      """
+  })
+}
+
+test "needs counts a seedling's watering in its cost, and goes on a year at a time" with scenarios {
+  with_sample(() => {
+    write_strip(2, `"heirs_per_old_tree": 1, "to_year": 2, "watering_years": 2`)
+    expect run_command("needs p heirs").stdout == """
+      year,species,target,heirs,planted,short,lacks
+      1,Weira,2,1,0,1,workdays
+      1,Tid,1,0,1,0,
+      1,Wanza,1,0,1,0,
+      1,Warka,1,0,0,1,seedlings
+      2,Weira,2,1,1,0,
+      2,Tid,1,1,0,0,
+      2,Wanza,1,1,0,0,
+      2,Warka,1,0,0,1,seedlings
+
+      """
+  })
+}
+
+test "needs refuses a plan with no target, and a file with a bad one" with scenarios {
+  with_sample(() => {
+    for plan in ["no-action", "plant", "all"] {
+      expect run_command("needs p {plan}") == CommandResult {
+        exit_code: 1,
+        stderr: "church-forest: the plan \"{plan}\" has no heirs_per_old_tree, and so no target\n",
+      }
+    }
+
+    write_strip(100, `"heirs_per_old_tree": 0`)
+    expect run_command("needs p heirs") == CommandResult {
+      exit_code: 1,
+      stderr: `church-forest: parish.json: "plans[0].planting.heirs_per_old_tree": `
+        + "must be a whole number from 1 to 100\n",
+    }
+  })
+}
+
+// Gives the sample's plan "all" a target.
+fn write_target() {
+  target = `"edge", "heirs_per_old_tree": 4`
+  write_file("p/parish.json", samples.parish_json.replace(`"edge"`, target))
+}
+
+test "needs follows the same run as the ledger" with scenarios {
+  with_sample(() => {
+    write_target()
+    planted = ["", "--run 2", "--seed 2"].map(options => {
+      rows = printed_rows("needs p all {options}").map(row => (row[0], row[1], row[4]))
+      expect rows == printed_rows("ledger p all {options}").map(row => (row[0], row[1], row[4]))
+      rows
+    })
+
+    expect planted[0] != planted[1] and planted[0] != planted[2]
+  })
+}

@@ -18,6 +18,11 @@ pub type HeirsPerOldTree = Int where 1 <= it <= 100, "must be a whole number fro
 // through a dry season.
 pub data Costs { wall_metre: Cost, planting: Cost, watering: Cost }
 
+// A plan that waters doesn't plant a seedling that it can't water this year.
+pub fn Costs.of_seedling(self, watering_years: Int) -> Workdays {
+  if watering_years > 0 { @planting + @watering } else { @planting }
+}
+
 // What's offered in each year of a period. Nothing is carried over to the next year.
 pub data Offer {
   from_year: Year,

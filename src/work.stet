@@ -97,8 +97,7 @@ pub fn schedule(
   watered.truncate(min(watered.size, affordable(left, costs.watering)))
   left -= costs.watering * watered.size
 
-  // A plan that waters doesn't plant a seedling that it can't water this year.
-  seedling_cost = if watering_years > 0 { costs.planting + costs.watering } else { costs.planting }
+  seedling_cost = costs.of_seedling(watering_years)
   planted: List<Tree> = if layout.plan.planting is some(wish)
       and wish.from_year <= year <= wish.to_year {
     planting.choose(
