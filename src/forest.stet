@@ -3,7 +3,7 @@ import random { Rng }
 import ./grid { Grid }
 import ./nature { Conditions }
 import ./parish { Workdays, Year }
-import ./stand { Account, Stand, balance, census }
+import ./stand { Account, Stand, Tree, balance, census }
 import ./study { Study }
 import ./wall { Side, Wall }
 import ./work { Layout, Work, is_in_gateway, keeps_the_rules, waters_planted_seedlings }
@@ -24,7 +24,14 @@ pub type Forest {
   chance: Rng,
 }
 
-pub data Record { year: Year, is_dry: Bool, work: Work, accounts: List<Account> }
+pub data Record {
+  year: Year,
+  is_dry: Bool,
+  work: Work,
+  built: List<Size>,    // positions among the line's sections
+  watered: List<Tree>,  // as they were when they got the water, since some then die
+  accounts: List<Account>,
+}
 
 // The forest on the day of the survey.
 pub fn Forest.new(study: Study, layout: Layout, luck: Luck) -> Forest {
@@ -88,7 +95,8 @@ fn Forest.step(edit self, study: Study, layout: Layout, year: Year) -> Record {
 
   offer = study.parish.offer_in(year)
   jobs = work.schedule(study, layout, year, offer, @stand.trees, @wall.missing())
-  @carry_out(jobs)
+  built = @carry_out(jobs)
+  watered = jobs.watered.map(at => @stand.trees[at])
 
   conditions = Conditions {
     is_dry_year: @weather.chance(study.parish.dry_year_percent / 100.0),
@@ -98,18 +106,26 @@ fn Forest.step(edit self, study: Study, layout: Layout, year: Year) -> Record {
 
   nature.pass_year(edit @stand, study.site, study.species, conditions, edit @chance)
 
-  Record { year, is_dry: conditions.is_dry_year, work: jobs, accounts: @stand.accounts }
+  Record {
+    year,
+    is_dry: conditions.is_dry_year,
+    work: jobs,
+    built,
+    watered,
+    accounts: @stand.accounts,
+  }
 }
 
-fn Forest.carry_out(edit self, jobs: Work) {
+// Returns the positions of the sections of wall that went up.
+fn Forest.carry_out(edit self, jobs: Work) -> List<Size> {
   // Every living tree is still there, just as it was.
   claim identical(@stand.trees, old @stand.trees + jobs.planted)
   claim @wall.missing() == old @wall.missing() - jobs.wall_sections
 
-  @wall.build(jobs.wall_sections)
   @stand.plant(jobs.planted)
   @planted += jobs.planted.size
   @workdays += jobs.workdays
+  @wall.build(jobs.wall_sections)
 }
 
 pub fn Forest.standing_sections(self, layout: Layout) -> List<Side> {

@@ -157,7 +157,7 @@ test "a whole wall shelters exactly the squares that it encloses" {
   layout = Layout.new(sample, sample.parish.plans[2])
   line = layout.line else panic("the plan has a wall")
   var wall = Wall.unbuilt(line.sections.size)
-  wall.build(line.sections.size)
+  _ = wall.build(line.sections.size)
   risks = grazing(sample, layout, wall)
   for square in risks.squares() {
     expect risks.at(square).to_fixed(3) == if line.encloses.at(square) { "0.076" } else { "0.950" }
@@ -170,7 +170,7 @@ test "a patch that's wholly walled is sheltered, and one with no wall yet isn't"
 
   // The northern patch has nine sections, which are built first, and the southern one has three.
   var wall = Wall.unbuilt(12)
-  wall.build(9)
+  _ = wall.build(9)
   risks = grazing(sample, layout, wall)
   expect [0, 3].map(row => risks.at(Square { column: 1, row }).to_fixed(3)) == ["0.076", "0.950"]
 }
@@ -185,7 +185,7 @@ test "each 5 m of an opening past 20 m shelters as a missing section does" {
   expect layout.line?.sections.size == 30 - gates
 
   var wall = Wall.unbuilt(30 - gates)
-  wall.build(30 - gates)
+  _ = wall.build(30 - gates)
   expect grazing(sample, layout, wall).at(Square { column: 5, row: 5 }).to_fixed(3) == expected
 }
 
@@ -208,7 +208,7 @@ fn check_shelter(sample: Study, edit rng: Rng) {
   layout = Layout.new(sample, Plan { name: "any", wall: Walling { setback_m: rng.below(8) } })
   line = layout.line else panic("the plan has a wall")
   var wall = Wall.unbuilt(line.sections.size)
-  wall.build(line.sections.size)
+  _ = wall.build(line.sections.size)
   wall.crumble(10, edit rng)
 
   stretches = stretches_of(line)
@@ -245,7 +245,7 @@ test "on any map, a finished wall shelters less than a whole one just where it's
     layout = Layout.new(sample, Plan { name: "any", wall: Walling { setback_m: seed % 12 } })
     line = layout.line else panic("the plan has a wall")
     var wall = Wall.unbuilt(line.sections.size)
-    wall.build(line.sections.size)
+    _ = wall.build(line.sections.size)
 
     risks = grazing(sample, layout, wall)
     stretches = stretches_of(line)
@@ -305,4 +305,21 @@ test "in any parish, no species is planted past its target, or where shade could
   }
 
   expect planted > 1000 and reached > 300
+}
+
+test "a year's record has the sections that went up, and those that were mended" {
+  var sample = small_study()
+  sample.parish.wall_life_years = 1
+  sample.parish.offers = [Offer { from_year: 1, to_year: 2, workdays: 8 }]
+  years = records(sample, Plan { name: "any", wall: Walling {} }, Luck { seed: 1, run: 1 })
+  expect years[..3].map(record => record.built) == [[0, 1, 2], [0, 1, 2], []]
+}
+
+test "a year's record has the trees that were watered, even those that then died" {
+  var sample = small_study()
+  sample.parish.grazing_percent = 100.0
+  plan = Plan { name: "any", planting: Planting { zone: :gaps, watering_years: 1 } }
+  first = records(sample, plan, Luck { seed: 1, run: 1 })[0]
+  expect first.watered.size == 6 and first.watered == first.work.planted
+  expect first.accounts[weira].died_of(:grazing) > 0
 }

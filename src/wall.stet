@@ -220,14 +220,19 @@ pub fn Wall.missing(self) -> Size {
   @is_standing.count(is_standing => not is_standing)
 }
 
-pub fn Wall.build(edit self, sections: Size) {
+// Returns the positions of the sections that went up.
+pub fn Wall.build(edit self, sections: Size) -> List<Size> {
   require sections <= @missing()
   claim @missing() == old @missing() - sections
 
+  var built = List<Size>()
   for _ in 0..sections {
     at = @is_standing.find(false) else panic("that many sections are missing")
     @is_standing[at] = true
+    built.push(at)
   }
+
+  built
 }
 
 pub fn Wall.crumble(edit self, life_years: Int, edit rng: Rng) {

@@ -266,11 +266,11 @@ test "on any map, the line goes all the way round, with no gate that nobody need
 
 test "a wall protects little until it's nearly whole, and crumbles if it's left" {
   var wall = Wall.unbuilt(100), rng = random.new(1)
-  wall.build(50)
+  _ = wall.build(50)
   expect wall.missing() == 50 and ring_protection(wall.is_standing) < 0.01
-  wall.build(40)
+  _ = wall.build(40)
   expect ring_protection(wall.is_standing).to_fixed(2) == "0.40"
-  wall.build(10)
+  _ = wall.build(10)
   expect wall.missing() == 0 and ring_protection(wall.is_standing) == 0.92
   for _ in 0..20 { wall.crumble(20, edit rng) }
   expect 50 < wall.missing() < 80
