@@ -5,10 +5,11 @@ import printf
 import system
 import ./books
 import ./forest { Luck, RunNumber }
+import ./job_sheet
 import ./mistake { Mistake }
 import ./needs
 import ./outcome
-import ./parish { last_year }
+import ./parish { Year, last_year }
 import ./report
 import ./study { Study }
 import ./summary
@@ -29,6 +30,7 @@ type Command =
   | ledger(folder: cli.File, plan: Text, OneRun)  // print each year's tree counts, as CSV
   | work(folder: cli.File, plan: Text, OneRun)  // print each year's work, as CSV
   | needs(folder: cli.File, plan: Text, OneRun)  // print what each species lacks for its target
+  | sheet(folder: cli.File, plan: Text, SheetOptions)  // print one year's jobs and their places
 
 data ManyRuns {
   runs: RunNumber = 20,  // how many futures to grow for each plan
@@ -43,12 +45,18 @@ data MapOptions {
   run: RunNumber = 1,         // which of the seed's runs to follow
 }
 
+data SheetOptions {
+  year: Year = 1,      // the year whose jobs to list
+  run: RunNumber = 1,  // which of the seed's runs to follow
+}
+
 type MapYear = Int where 0 <= it <= last_year
 
 Options is cli.Cli { command as "COMMAND" }
 ManyRuns is cli.Cli
 OneRun is cli.Cli
 MapOptions is cli.Cli
+SheetOptions is cli.Cli
 
 fn read_study(folder: cli.File) -> Study {
   study.read(name => io.read_text("{folder.path()}/{name}"))
@@ -92,6 +100,11 @@ fn answer(options: Options) -> Text {
     :needs(folder, plan, choice) => {
       inputs = read_study(folder)
       needs.year_by_year(inputs, layout_named(inputs, plan), Luck { seed, run: choice.run })
+    }
+    :sheet(folder, plan, choice) => {
+      inputs = read_study(folder)
+      layout = layout_named(inputs, plan)
+      job_sheet.for_year(inputs, layout, Luck { seed, run: choice.run }, choice.year)
     }
   }
 }

@@ -1,4 +1,5 @@
 // These tests run the real main on a simulated machine, with the small sample in the folder "p".
+import csv
 import server/scenarios { CommandResult, run_command, write_file }
 import ./samples
 
@@ -462,5 +463,106 @@ test "needs follows the same run as the ledger" with scenarios {
     })
 
     expect planted[0] != planted[1] and planted[0] != planted[2]
+  })
+}
+
+const sheet_heading = "job,line,column,east_m,south_m,side,species\n"
+
+test "a sheet has every gate and that year's walling, or only a heading" with scenarios {
+  with_sample(() => {
+    write_file("p/site.txt", ".....\n.fff.\n=Eff.\n.....\n")
+    write_file("p/species.csv", samples.species_header + "Tid,2,150,1,1,10000,0,0,0,100,100\n")
+    write_file("p/trees.csv", "species,east_m,south_m,height_m,age\nTid,12,7,2,50\n")
+    write_quiet_parish(
+      `{"from_year": 1, "to_year": 2, "workdays": 27}`,
+      `{"name": "wall", "wall": {}}`,
+    )
+    expect run_command("sheet p wall --year 2").stdout == """
+      job,line,column,east_m,south_m,side,species
+      gate,2,2,7.5,7.5,south,
+      gate,3,3,12.5,12.5,west,
+      wall,3,3,12.5,12.5,south,
+      wall,3,4,17.5,12.5,east,
+      wall,3,4,17.5,12.5,south,
+
+      """
+    for arguments in ["wall --year 3", "wall --year 100", "no-action"] {
+      expect run_command("sheet p {arguments}") == CommandResult { stdout: sheet_heading }
+    }
+  })
+}
+
+test "a sheet says where each seedling goes, in year 1 by default" with scenarios {
+  with_sample(() => {
+    write_strip(100, `"heirs_per_old_tree": 2, "to_year": 1`)
+    expect run_command("sheet p heirs").stdout == """
+      job,line,column,east_m,south_m,side,species
+      plant,2,3,12.5,7.5,,Tid
+      plant,2,6,27.5,7.5,,Tid
+      plant,2,8,37.5,7.5,,Weira
+      plant,2,9,42.5,7.5,,Wanza
+      plant,2,10,47.5,7.5,,Weira
+      plant,2,11,52.5,7.5,,Weira
+
+      """
+  })
+}
+
+test "a sheet waters last year's seedlings along with this year's" with scenarios {
+  with_sample(() => {
+    write_strip(2, `"heirs_per_old_tree": 1, "to_year": 2, "watering_years": 2`)
+    expect run_command("sheet p heirs --year 2").stdout == """
+      job,line,column,east_m,south_m,side,species
+      plant,2,10,47.5,7.5,,Weira
+      water,2,3,12.5,7.5,,Tid
+      water,2,9,42.5,7.5,,Wanza
+      water,2,10,47.5,7.5,,Weira
+
+      """
+  })
+}
+
+test "a sheet's year is from 1 to 100" with scenarios {
+  with_sample(() => {
+    for year in ["0", "101", "-1", "soon"] {
+      outcome = run_command("sheet p all --year {year}")
+      expect outcome.exit_code == 2 and outcome.stdout == "" and outcome.stderr.contains("--year")
+    }
+  })
+}
+
+test "a printed sheet lists just what the printed books pay for" with scenarios {
+  with_sample(() => {
+    if each(false, true) { write_target() }
+    diary = printed_rows("work p all --seed 7 --run 3")
+    ledger = printed_rows("ledger p all --seed 7 --run 3")
+    for year in [1, 2, 3, 4, 5, 12, 20, 21, 100] {
+      rows = printed_rows("sheet p all --seed 7 --run 3 --year {year}")
+      walls = rows.count(row => row[0] == "wall")
+      watered = rows.count(row => row[0] == "water")
+      planted = rows.count(row => row[0] == "plant")
+      books = diary[year]
+      expect (5 * walls, watered, planted) == (number(books[2]), number(books[4]), number(books[5]))
+      expect 250 * walls + 50 * watered + 25 * planted == number(books[6].replace(".", ""))
+      for account in ledger.filter(row => row[0] == "{year}") {
+        expect rows.count(row => row[0] == "plant" and row[6] == account[1]) == number(account[4])
+      }
+    }
+  })
+}
+
+test "needs and sheet keep a name in its cell, and out of the terminal's control" with scenarios {
+  with_sample(() => {
+    name = "\"t\u{1b}[2J,id\""
+    write_file("p/species.csv", samples.species_csv.replace("weira", name))
+    write_file("p/trees.csv", samples.trees_csv.replace("weira", name))
+    write_quiet_parish(
+      `{"from_year": 1, "to_year": 1, "workdays": 9, "seedlings": {"t\u001b[2J,id": 1}}`,
+      `{"name": "heirs", "planting": {"zone": "gaps", "heirs_per_old_tree": 1}}`,
+    )
+    for (command, column) in [("needs", 1), ("sheet", 6)] {
+      rows = csv.rows(run_command("{command} p heirs").stdout, ',')
+      expect rows[1].size == 7 and rows[1][column] == "t\u{fffd}[2J,id"
+    }
   })
 }

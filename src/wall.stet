@@ -7,6 +7,15 @@ import ./site { Site }
 // The side that two squares share.
 pub data Side { inside: Square, outside: Square }
 
+pub type Facing = north | east | south | west
+
+// Which side of the inside square this is.
+pub fn Side.facing(self) -> Facing {
+  if @outside.row < @inside.row { return :north }
+  if @outside.row > @inside.row { return :south }
+  if @outside.column > @inside.column { :east } else { :west }
+}
+
 // A point where squares meet, named by the square to its south-east.
 type Corner = Square
 
