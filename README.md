@@ -10,11 +10,14 @@ Build it with `stet build`, and then try it on `example/`, an invented parish wi
     tmp/main map example wall --year 50      # one plan's canopy, in the terminal
     tmp/main ledger example wall-plant       # each species' tree counts, year by year, as CSV
     tmp/main work example wall-plant         # each year's work beside the offer, as CSV
+    tmp/main needs example wall-heirs        # what keeps each species from its target, as CSV
+    tmp/main sheet example wall-heirs        # one year's jobs and where each is, as CSV
 
 The comparison begins:
 
     Plan              Old trees replaced  Worst to best  Canopy ha  Planted  Workdays
     wide-wall                        98%     96% to 99%       2.14      689      3384
+    wall-heirs                       96%     91% to 98%       1.61      611      1616
     wall-plant                       88%     80% to 98%       1.58      733      1639
     wall-plant-water                 86%     82% to 93%       1.57      595      2844
     wall                             85%     78% to 91%       1.59        0      1507
@@ -82,7 +85,67 @@ corner, `height_m`, and `age` if it's known. A missing age is estimated from the
 | `offers` | the `workdays` and `seedlings` offered in *each* year, `from_year` to `to_year`. Periods can't overlap, and nothing is carried over |
 | `plans` | each has a `name`, and may have a `wall` and a `planting` |
 | `wall` | `setback_m` takes in the pasture within that distance of the forest (0), and `from_year` is when building starts (1) |
-| `planting` | `zone` is `gaps` for anywhere in the forest, or `edge` for the forest within 15 m of pasture, a field or the map's edge, and any pasture inside the wall. A clearing counts as pasture. Optional: `species` (all that are offered), `from_year` (1), `to_year` (100) and `watering_years` (0) |
+| `planting` | `zone` is `gaps` for anywhere in the forest, or `edge` for the forest within 15 m of pasture, a field or the map's edge, and any pasture inside the wall. A clearing counts as pasture. Optional: `species` (all that are offered), `from_year` (1), `to_year` (100), `watering_years` (0) and `heirs_per_old_tree` (no target) |
+
+## Planting to a target
+Give a planting `heirs_per_old_tree`, a whole number from 1 to 100, to plant what the old canopy lacks. The
+example's `wall-heirs` is a wall, with gaps planted to 3 heirs per old tree.
+
+A species' **heirs** are its living trees that aren't old, and either were planted or are at least 2 m
+tall. A seedling counts as soon as it's planted. Its **target** is `heirs_per_old_tree` times its old trees
+at the survey, even after they die.
+
+Squares are taken as under any plan: the brightest and most sheltered first, and only vacant ones with a
+quarter of the daylight. A species **suits** a square if it's in the plan, in stock, below its target, and
+the daylight on the ground there is at least its `light_need`. Of those that suit, the square gets the one
+with the fewest heirs per old tree, or in a tie, the first in species.csv. If none suits, it's passed over.
+A species with no old trees isn't planted, so it's named as having no successors only if it was surveyed.
+
+`needs FOLDER PLAN` says what holds each species back. It has a row for each of the plan's species that has
+old trees, offered or not, in each year from the planting's `from_year` to its `to_year`. A plan with no
+target exits with 1. These are some of the example's rows:
+
+    year,species,target,heirs,planted,short,lacks
+    1,Tid,123,2,0,121,workdays
+    11,Tikur Inchet,30,33,0,0,
+    11,Wanza,36,24,0,12,room
+    11,Warka,9,0,0,9,seedlings
+
+`heirs` is counted before that year's planting, and `short` is how far below its target the species is
+afterwards, or 0. If it's short, `lacks` is the first of these that's true after the planting:
+
+| `lacks` | Meaning |
+|-|-|
+| `seedlings` | none of that species is left from the year's offer. The example is never offered any Warka |
+| `workdays` | those left can't pay for another seedling, with its watering if the plan waters |
+| `room` | no square that's left suits it |
+
+## A sheet for the field
+`sheet FOLDER PLAN --year N` lists one year's jobs under any plan. The year is from 1 to 100, and 1 by
+default. These are some of the rows for `wall-heirs` in year 4:
+
+    job,line,column,east_m,south_m,side,species
+    gate,20,10,47.5,97.5,west,
+    wall,9,23,112.5,42.5,north,
+    plant,9,18,87.5,42.5,,Tid
+
+| `job` | A row for |
+|-|-|
+| `gate` | every gate in the wall's line, to be left open, but only in a year when a section is built or mended |
+| `wall` | each 5 m section that's built or mended |
+| `plant` | each seedling that's planted |
+| `water` | each tree that's watered, including those just planted |
+
+`line` and `column` give the square in site.txt, counted from 1, and `east_m` and `south_m` give its centre.
+A gate or a wall has the square just inside it, and the `side` of that square that it's on. The jobs come
+in the order above, each in reading order, and then north, east, south and west. A year without work has
+only the heading.
+
+`needs` and `sheet` follow the same run as `ledger` and `work`. **Later years' sheets depend on luck:** which
+seedlings die, which trees fall and where the wall crumbles will differ in the real forest. So survey again
+before a later year's work, and take year 1 of a sheet that's made from the new survey. That sheet starts
+with no wall, and takes every tree as surveyed, not planted. So cross off the sections that already stand,
+and allow for earlier plantings that are still under 2 m, which it neither waters nor counts as heirs.
 
 ## What a year does
 Volunteers build or mend the wall, then water, then plant, while the workdays last. Taller crowns shade

@@ -19,6 +19,7 @@
     { "name": "wall", "wall": {} },
     { "name": "wall-plant", "wall": {}, "planting": { "zone": "gaps" } },
     { "name": "wall-plant-water", "wall": {}, "planting": { "zone": "gaps", "watering_years": 3 } },
+    { "name": "wall-heirs", "wall": {}, "planting": { "zone": "gaps", "heirs_per_old_tree": 3 } },
     {
       "name": "wide-wall",
       "wall": { "setback_m": 15 },

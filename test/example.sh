@@ -7,9 +7,10 @@ example="$(dirname "$0")/../example"
 "$PROGRAM" compare "$example" | cmp - comparison
 grep -q '^no-action  *Warka (' comparison
 sed -n 5p comparison | grep -q '^wide-wall '
+sed -n 6p comparison | grep -q '^wall-heirs  *96% '
 
 "$PROGRAM" report "$example" --runs 2 > report.html
-test "$(grep -c '<figure>' report.html)" = 19
+test "$(grep -c '<figure>' report.html)" = 22
 "$PROGRAM" map "$example" wall --year 50 | grep -q '#.*N.*#'
 test "$("$PROGRAM" map "$example" wall --year 99)" != "$("$PROGRAM" map "$example" wall)"
 
@@ -20,7 +21,7 @@ awk 'NR >= 10 && NR <= 29 { west = substr($0, 1, 12); gsub(/\./, "G", west); $0 
   { print }' "$example/site.txt" > open/site.txt
 "$PROGRAM" compare open > open-comparison
 test "$(tail -n 1 open-comparison)" = 'wide-wall: 135 m at line 10, column 8'
-sed -n 8p open-comparison | grep -q '^wide-wall '  # It's below the three closed walls.
+sed -n 9p open-comparison | grep -q '^wide-wall '  # It's below the four closed walls.
 
 # With no action, Bisana has fewer successors the more that livestock like it.
 bisana_successors() {
@@ -61,10 +62,21 @@ check_work() {
     END { exit wrong || NR != 101 }'
 }
 
-for plan in no-action plant wall wall-plant wall-plant-water wide-wall; do
+# A year's sheet has the walling, watering and planting in that year's row of the work diary.
+check_sheet() {
+  "$PROGRAM" sheet "$1" "$2" --year "$3" > sheet
+  listed=$(awk -F, '{ jobs[$1]++ } END { print 5 * jobs["wall"], jobs["water"] + 0, jobs["plant"] + 0 }' sheet)
+  test "$listed" = "$("$PROGRAM" work "$1" "$2" | awk -F, -v year="$3" '$1 == year { print $3, $5, $6 }')"
+}
+
+for plan in no-action plant wall wall-plant wall-plant-water wall-heirs wide-wall; do
   check_ledger "$example" "$plan"
   check_work "$example" "$plan"
+  check_sheet "$example" "$plan" 4
 done
+
+# Warka is lost because none is offered.
+test "$("$PROGRAM" needs "$example" wall-heirs | grep -c '^[0-9]*,Warka,9,.*,seedlings$')" = 100
 
 # A plan with no target fares as it did before there were targets. These are the checksums of its
 # books and its last map from then.
@@ -99,3 +111,5 @@ awk 'BEGIN {
 "$PROGRAM" compare large --runs 2 | grep -q '^The survey has 3,969 old trees'
 check_ledger large wide-wall
 check_work large wide-wall
+check_sheet large wide-wall 60
+test "$("$PROGRAM" needs large wall-heirs | wc -l)" -eq 501
