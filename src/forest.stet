@@ -1,8 +1,10 @@
 // One possible future of the forest under one plan, stepped a year at a time.
 import random { Rng }
+import ./canopy
 import ./grid { Grid }
 import ./nature { Conditions }
 import ./parish { Workdays, Year }
+import ./planting { has_enough_light, is_within_target }
 import ./stand { Account, Stand, Tree, balance, census }
 import ./study { Study }
 import ./wall { Side, Wall }
@@ -53,6 +55,18 @@ fn Forest.step(edit self, study: Study, layout: Layout, year: Year) -> Record {
   claim every seedling in result.work.planted { not is_in_gateway(layout.line, seedling.square) }
   claim @planted == old @planted + result.work.planted.size
   claim @workdays.units == old @workdays.units + result.work.workdays.units
+
+  // Planting to a target takes no species past it, and gives each seedling the light that it needs.
+  claim if layout.plan.planting?.heirs_per_old_tree is some(per_old_tree) {
+    is_within_target(study, per_old_tree, old @stand.trees, result.work.planted)
+      and every seedling in result.work.planted {
+        has_enough_light(
+          study,
+          canopy.measure(study.site, study.species, old @stand.trees).0,
+          seedling,
+        )
+      }
+  }
 
   // Nature gets every tree that was alive, along with those planted, and only it changes them.
   claim before nature.pass_year(standing) {

@@ -1,7 +1,7 @@
 // Where seedlings go, and which species go there.
 import ./canopy { Canopy }
 import ./grid { Square }
-import ./heirs
+import ./heirs { heirs_of, target_of }
 import ./parish { HeirsPerOldTree, Offer, Planting, Zone }
 import ./site { Site, is_beside_entrance, is_soil }
 import ./stand { SpeciesId, Tree, census }
@@ -28,6 +28,25 @@ pub spec fn is_within_stock(study: Study, offer: Offer, seedlings: [Tree]) -> Bo
   every id in 0..study.species.size {
     census(seedlings, id) <= (offer.seedlings.get(study.species[id].name) else 0)
   }
+}
+
+// No species that's planted ends up with more heirs than its target.
+pub spec fn is_within_target(
+  study: Study,
+  per_old_tree: Int,
+  trees: [Tree],
+  seedlings: [Tree],
+) -> Bool {
+  every id in 0..study.species.size {
+    census(seedlings, id) == 0
+      or heirs_of(trees + seedlings, id) <= target_of(study, per_old_tree, id)
+  }
+}
+
+pub spec fn has_enough_light(study: Study, crowns: Canopy, seedling: Tree) -> Bool {
+  seedling.species < study.species.size
+    and crowns.floor_light.has(seedling.square)
+    and crowns.floor_light.at(seedling.square) >= study.species[seedling.species].light_need / 100.0
 }
 
 // The squares that a plan may ever plant. Pasture is planted only if the plan's wall takes it in.
@@ -74,6 +93,11 @@ pub fn choose(
   claim every seedling in result { land.has(seedling.square) }
   claim every seedling in result { is_planted_seedling(seedling) }
   claim is_within_stock(study, offer, result)
+  claim if planting.heirs_per_old_tree is some(per_old_tree) {
+    is_within_target(study, per_old_tree, trees, result) and every seedling in result {
+      has_enough_light(study, canopy.measure(study.site, study.species, trees).0, seedling)
+    }
+  }
 
   stock = study.species.map(species => {
     if planting.includes(species) { offer.seedlings_of(species) } else { 0 }
@@ -89,6 +113,16 @@ pub fn choose(
   for square in best_first(crowns, land, trees) {
     invariant candidates.size == study.species.size and every id in 0..candidates.size {
       0 <= candidates[id].most <= offer.seedlings_of(study.species[id]) - census(seedlings, id)
+    }
+
+    invariant if planting.heirs_per_old_tree is some(per_old_tree) {
+      (every seedling in seedlings { has_enough_light(study, crowns, seedling) })
+        and every id in 0..candidates.size {
+          candidates[id].light_need == study.species[id].light_need / 100.0
+            and candidates[id].most + census(seedlings, id)
+              <= max(target_of(study, per_old_tree, id) - heirs_of(trees, id), 0)
+            and heirs_of(seedlings, id) == census(seedlings, id)
+        }
     }
 
     if seedlings.size == limit or candidates.all(candidate => candidate.most == 0) { break }
@@ -130,7 +164,9 @@ fn without_target(stock: [Int], trees: [Tree]) -> List<Candidate> {
 
 // Of the species that suit a square with this light, the first with the fewest young per old tree.
 fn scarcest(candidates: [Candidate], light: F64) -> SpeciesId? {
-  claim if result is some(id) { id < candidates.size and candidates[id].most > 0 }
+  claim if result is some(id) {
+    id < candidates.size and candidates[id].most > 0 and light >= candidates[id].light_need
+  }
 
   var best: SpeciesId? = none
   for id, candidate in candidates {

@@ -3,7 +3,9 @@
 import ./canopy
 import ./grid { Square, square_metres }
 import ./parish { Costs, Offer, Plan, Workdays, Year }
-import ./planting { is_planted_seedling, is_well_placed, is_within_stock }
+import ./planting {
+  has_enough_light, is_planted_seedling, is_well_placed, is_within_stock, is_within_target,
+}
 import ./stand { Tree }
 import ./study { Study }
 import ./wall { Line, Side, bars_the_way }
@@ -78,6 +80,12 @@ pub fn schedule(
   claim keeps_the_rules(study, offer, result)
   claim every seedling in result.planted { not is_in_gateway(layout.line, seedling.square) }
   claim waters_planted_seedlings(trees, result)
+  claim if layout.plan.planting?.heirs_per_old_tree is some(per_old_tree) {
+    is_within_target(study, per_old_tree, trees, result.planted)
+      and every seedling in result.planted {
+        has_enough_light(study, canopy.measure(study.site, study.species, trees).0, seedling)
+      }
+  }
 
   costs = study.parish.workdays_for
   var left: Workdays = offer.workdays
