@@ -193,6 +193,15 @@ at the figures that are handed over to be printed or drawn.
   sections in each year's record. The trees that count as watered are exactly those in the record, and
   each is a different planted seedling under 2 m. What a wall or water does for a tree is only tested,
   and so is that volunteers do all the work that they can, in the order and the years that they should.
+- Planting to a target leaves no species that it plants with more heirs than its target, and puts no
+  seedling where the daylight on the ground is below its `light_need`. Working out that daylight is only
+  tested, and so is that planting goes on toward the target, and all that `needs` says.
+- The jobs that are listed for a year's record are the sections that went up, the seedlings that were
+  planted and the trees that were watered: each at its own square, and just as many as were paid for. The
+  gates are all listed if there's walling, and otherwise none is. Picking the year's record, the jobs'
+  order, and naming a side by the compass are only tested.
+- It's only tested that a plan with no target fares as it did before there were targets, by checksums of
+  the example's books and maps.
 
 **The comparison**
 - Every plan is compared, over the same numbered runs. A run's seedlings and workdays are the sums of

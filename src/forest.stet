@@ -7,7 +7,7 @@ import ./parish { Workdays, Year }
 import ./planting { has_enough_light, is_within_target }
 import ./stand { Account, Stand, Tree, balance, census }
 import ./study { Study }
-import ./wall { Side, Wall }
+import ./wall { Side, Wall, went_up }
 import ./work { Layout, Work, is_in_gateway, keeps_the_rules, waters_planted_seedlings }
 
 pub type RunNumber = u32 where it >= 1, "must be at least 1"
@@ -96,6 +96,14 @@ fn Forest.step(edit self, study: Study, layout: Layout, year: Year) -> Record {
   claim every Wall.crumble(crumbled) returned _ {
     crumbled.missing() >= old @wall.missing()
       and @wall.missing() == crumbled.missing() - result.work.wall_sections
+  }
+
+  // The record names the very sections and trees that its work pays for.
+  claim result.built.size == result.work.wall_sections
+  claim every Wall.crumble(crumbled) returned _ { went_up(result.built, crumbled, @wall) }
+  claim result.watered.size == result.work.watered.size
+  claim every nth, at in result.work.watered {
+    identical(result.watered[nth], (old @stand.trees + result.work.planted)[at])
   }
 
   // The grazing that the trees meet is worked out from that wall.

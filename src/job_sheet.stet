@@ -39,10 +39,35 @@ fn centre_m(position: Int) -> Text { ((F64(position) + 0.5) * F64(square_metres)
 
 // The gates are listed whenever there's walling, so that nobody builds across one.
 fn jobs_in(layout: Layout, record: Record) -> List<Job> {
+  // There are as many of each job as the record has, and each of the record's is there.
+  claim result.count(job => job.kind is :plant) == record.work.planted.size
+  claim every seedling in record.work.planted {
+    any job in result { is_for(job, :plant, seedling) }
+  }
+
+  claim result.count(job => job.kind is :water) == record.watered.size
+  claim every tree in record.watered {
+    any job in result { is_for(job, :water, tree) }
+  }
+
+  claim result.count(job => job.kind is :wall) == record.built.size
+  claim every at in record.built {
+    layout.line?.sections.get(at) is some(side) and any job in result { is_on(job, :wall, side) }
+  }
+
+  claim result.count(job => job.kind is :gate)
+    == if record.built.is_empty() { 0 } else { layout.line?.gates.size else 0 }
+  claim if layout.line is some(line) and not record.built.is_empty() {
+    every gate in line.gates {
+      any job in result { is_on(job, :gate, gate) }
+    }
+  }
+
   var jobs = List<Job>()
-  if layout.line is some(line) and not record.built.is_empty() {
+  if not record.built.is_empty() {
+    line = layout.line else panic("only a plan with a wall builds one")
     jobs.append(line.gates.map(gate => on_side(:gate, gate)))
-    jobs.append(record.built.map(at => on_side(:wall, line.sections[at])))
+    for at in record.built { jobs.push(on_side(:wall, line.sections[at])) }
   }
 
   jobs.append(record.work.planted.map(seedling => for_tree(:plant, seedling)))
@@ -50,6 +75,14 @@ fn jobs_in(layout: Layout, record: Record) -> List<Job> {
 
   // The sort is stable, and a line has each square's sides in order.
   jobs.sorted_by(job => (Int(job.kind), job.square.row, job.square.column))
+}
+
+spec fn is_on(job: Job, kind: Kind, side: Side) -> Bool {
+  job.kind == kind and job.square == side.inside and job.side == side.facing()
+}
+
+spec fn is_for(job: Job, kind: Kind, tree: Tree) -> Bool {
+  job.kind == kind and job.square == tree.square and job.species == tree.species
 }
 
 fn on_side(kind: Kind, side: Side) -> Job { Job { kind, square: side.inside, side: side.facing() } }

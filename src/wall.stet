@@ -229,13 +229,27 @@ pub fn Wall.missing(self) -> Size {
   @is_standing.count(is_standing => not is_standing)
 }
 
+// Whether these positions are, once each, just those that stand in `after` and didn't in `before`.
+pub spec fn went_up(built: [Size], before: Wall, after: Wall) -> Bool {
+  before.is_standing.size == after.is_standing.size
+    and (every at in built { at < after.is_standing.size })
+    and every at in 0..after.is_standing.size {
+      built.count(other => other == at)
+        == if after.is_standing[at] and not before.is_standing[at] { 1 } else { 0 }
+    }
+}
+
 // Returns the positions of the sections that went up.
 pub fn Wall.build(edit self, sections: Size) -> List<Size> {
   require sections <= @missing()
   claim @missing() == old @missing() - sections
+  claim result.size == sections and went_up(result, old self, self)
 
   var built = List<Size>()
   for _ in 0..sections {
+    invariant went_up(built, old self, self)
+    invariant every at in 0..@is_standing.size { @is_standing[at] or not (old @is_standing)[at] }
+
     at = @is_standing.find(false) else panic("that many sections are missing")
     @is_standing[at] = true
     built.push(at)
