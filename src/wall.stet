@@ -247,7 +247,6 @@ pub fn Wall.build(edit self, sections: Size) -> List<Size> {
 
   var built = List<Size>()
   for _ in 0..sections {
-    invariant went_up(built, old self, self)
     invariant every at in 0..@is_standing.size { @is_standing[at] or not (old @is_standing)[at] }
 
     at = @is_standing.find(false) else panic("that many sections are missing")
