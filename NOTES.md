@@ -1,7 +1,12 @@
 # Notes
 
 ## Open questions about the spec
-None.
+- Should a loss wait for a later year when there's no seedling or workday for it? The ticket on replanting
+  has each loss replaced "the next year", but rules 5 and 6 keep planting within the offer. For now, such a
+  loss is passed over and forgotten, like any other that's passed over.
+- May a replacement break rule 12? That ticket doesn't pass over a loss whose species has since reached its
+  target, or whose square has a quarter of the daylight but less than the species needs. It doesn't lift the
+  rule either, so for now a plan with a target passes over both.
 
 ## Rules that must always hold
 1. Nothing is planted on a path, a grave or a gathering place.
@@ -20,17 +25,21 @@ None.
 11. Wherever livestock graze, a seedling that they like more is at more risk than one that they like
     less, all else being equal.
 12. Planting to a target never takes a species past it, or puts a seedling in less light than it needs.
+    That goes for its replacements too.
 13. A sheet lists exactly the walling, planting and watering that the year's books pay for.
-14. A plan with no target fares exactly as it did before there were targets.
+14. A plan that has no target and doesn't replant fares exactly as it did before there were targets.
+15. A replacement is of the species that died, in the square where it died, and no loss gets two.
 
 ## Other rules that a user would notice
-- Planting goes to the brightest, most sheltered squares first, one seedling to a square. It skips a
+- New planting goes to the brightest, most sheltered squares first, one seedling to a square. It skips a
   square with under 25% of daylight, a planted tree, or any tree of 2 m or more.
-- With no target, each seedling planted is of the species with the fewest trees that aren't old, among
+- With no target, each new seedling is of the species with the fewest trees that aren't old, among
   those in stock. With one, it's of the species with the fewest heirs per old tree, among those that suit
   the square, and a square that none suits is passed over.
 - A target limits only planting. Wild trees that reach 2 m may take a species past it.
-- `heirs_per_old_tree` can't be `null`. A plan with no target leaves it out.
+- `heirs_per_old_tree` can't be `null`. A plan with no target leaves it out. Nor can `replant` be `null`.
+- A seedling that dies is judged by its height before that year's growth, so one that's crushed in the year
+  that it would have reached 2 m is a loss.
 - A plan that waters plants only what it can water that year. When workdays are short, the youngest are
   watered first, and watering stops once a tree reaches 2 m.
 - A wall runs along the sides of squares, in sections of 5 m, so a curved one is costed as a staircase.
