@@ -92,6 +92,10 @@ check_unchanged wall-plant '313849275 33048'
 check_unchanged wall-plant-water '2877443012 33185'
 check_unchanged wide-wall '447462755 33525'
 
+# None of those plans replants. Nor does the one with a target, which fares as it did before any could.
+check_unchanged wall-heirs '1203985344 32994'
+test "$("$PROGRAM" needs "$example" wall-heirs | cksum)" = '3410313528 20647'
+
 mkdir large
 cp "$example/species.csv" "$example/parish.json" large
 awk 'BEGIN {
