@@ -43,6 +43,7 @@ pub data Planting {
   to_year: Year = last_year,
   watering_years: Count = 0,
   heirs_per_old_tree: HeirsPerOldTree? = none,  // none for a plan with no target
+  replant: Bool = false,  // whether seedlings that die are replaced, even after to_year
 } where from_year <= to_year, "from_year is after to_year"
 
 pub data Parish {

@@ -73,3 +73,18 @@ test "the fields that could be null before there were targets still can be" {
   expect mistake_in("", `{"name": "a", "wall": null, "planting": null}`) == "none"
   expect mistake_in("", `{"name": "a", "planting": {"zone": "gaps", "species": null}}`) == "none"
 }
+
+fn plan_with_replant(value: Str) -> Text {
+  `{"name": "a", "planting": {"zone": "gaps", "replant": VALUE}}`.replace("VALUE", value)
+}
+
+test "a planting replants only if it says so" {
+  replant = each(false, true)
+  expect read_with("", plan_with_replant("{replant}")).plans[1].planting?.replant == replant
+  expect read_with("", plan_with_target("3")).plans[1].planting?.replant == false
+}
+
+test "replant can only be true or false" {
+  value = each(`"yes"`, `"true"`, "1", "0", "null", "[true]", `{}`)
+  expect mistake_in("", plan_with_replant(value)).starts_with(`"plans[0].planting.replant": `)
+}
