@@ -1,6 +1,7 @@
 // The living trees, and the year's account of each species. Every tree that comes or goes passes
 // through this module, so the accounts can't drift from the trees.
 import ./grid { Square }
+import ./species { browse_line_m }
 
 // A position in the list of species.
 pub type SpeciesId = Size
@@ -35,7 +36,12 @@ pub spec fn census(trees: [Tree], species: Int) -> Int {
   trees.count(tree => tree.species == species)
 }
 
-pub type Stand { pub readonly trees: List<Tree>, pub readonly accounts: List<Account> }
+pub type Stand {
+  pub readonly trees: List<Tree>,
+  pub readonly accounts: List<Account>,
+  // The planted seedlings that died under 2 m in the latest year to pass.
+  pub readonly losses: List<Tree> = [],
+}
   // Each account comes to exactly the number of trees of its species that are alive.
   claim every species in 0..@accounts.size {
     balance(@accounts[species]) == census(@trees, species)
@@ -111,6 +117,7 @@ pub fn Stand.pass_year(edit self, fates: [Fate], seedlings: [Tree]) {
   // A tree that doesn't die is a year older, in the same place, and no other tree is added.
   claim identical(@trees, survivors(old @trees, fates, fates.size) + seedlings)
 
+  @losses.clear()
   var living = List<Tree>()
   for at, tree in @trees {
     invariant every species in 0..@accounts.size {
@@ -119,7 +126,10 @@ pub fn Stand.pass_year(edit self, fates: [Fate], seedlings: [Tree]) {
 
     match fates[at] {
       :grows_to(height_m) => living.push(Tree { ..tree, height_m, age: tree.age + 1 })
-      :dies_of(cause) => @accounts[tree.species].deaths[Int(cause)] += 1
+      :dies_of(cause) => {
+        @accounts[tree.species].deaths[Int(cause)] += 1
+        if tree.origin is :planted and tree.height_m < browse_line_m { @losses.push(tree) }
+      }
     }
   }
 

@@ -22,3 +22,21 @@ test "a year's comings and goings are entered under the right species and cause"
   stand.open_year()
   expect stand.accounts == [Account { opening: 3 }, Account { opening: 0 }, Account { opening: 1 }]
 }
+
+test "a loss is a planted seedling that died of any cause under 2 m, and is kept for one year" {
+  seedling = Tree { ..tree_of(0), origin: :planted, height_m: 1.99 }
+  others: List<Tree> = [
+    Tree { ..seedling, height_m: 2.0 },
+    Tree { ..seedling, origin: :seeded },
+    Tree { ..seedling, origin: :surveyed_young },
+  ]
+
+  var stand = Stand.new(1, others + [seedling, Tree { ..seedling, height_m: 0.5 }])
+  death: Fate = :dies_of(each(Cause.all))
+  stand.pass_year([death, death, death, death, :grows_to(0.6)], [])
+  stand.open_year()
+  expect stand.losses == [seedling]
+
+  stand.pass_year([:grows_to(0.7)], [])
+  expect stand.losses.is_empty()
+}
