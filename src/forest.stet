@@ -116,7 +116,7 @@ fn Forest.step(edit self, study: Study, layout: Layout, year: Year) -> Record {
   @wall.crumble(study.parish.wall_life_years, edit @chance)
 
   offer = study.parish.offer_in(year)
-  jobs = work.schedule(study, layout, year, offer, @stand.trees, @wall.missing())
+  jobs = work.schedule(study, layout, year, offer, @stand.trees, @stand.losses, @wall.missing())
   built = @carry_out(jobs)
   watered = jobs.watered.map(at => @stand.trees[at])
 

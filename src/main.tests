@@ -566,3 +566,134 @@ test "needs and sheet keep a name in its cell, and out of the terminal's control
     }
   })
 }
+
+// A strip of forest where every Bisana dies within a year, and Weira hardly grows. It has one old
+// Weira and these other trees, and the plan "tend" plants its gaps, with these fields.
+fn write_tended(fields: Str, offers: Str = plenty, trees: Str = "") {
+  write_file("p/site.txt", "........\nff++fff.\n........\n")
+  write_file("p/species.csv", samples.species_header + tended_species)
+  write_file("p/trees.csv", "species,east_m,south_m,height_m,age\nWeira,2,7,8,100\n{trees}")
+  plan = `{"name": "tend", "planting": {"zone": "gaps", FIELDS}}`
+  write_quiet_parish(offers, plan.replace("FIELDS", fields))
+}
+
+const tended_species = """
+  Weira,2,150,150,1,10000,0,0,0,100,90
+  Bisana,2,150,1,1,1,0,0,0,100,15
+  Zigba,8,150,1,100,10000,0,0,0,100,60
+  """
+
+const plenty =
+  `{"from_year": 1, "to_year": 100, "workdays": 50, "seedlings": {"Weira": 9, "Bisana": 9}}`
+
+// Offers only so many Bisana in year 1, and these seedlings after that.
+fn bisanas_then(bisanas: Int, later: Str) -> Text {
+  offers = `{"from_year": 1, "to_year": 1, "workdays": 50, "seedlings": {"Bisana": FIRST}}, `
+    + `{"from_year": 2, "to_year": 100, "workdays": 50, "seedlings": {LATER}}`
+  offers.replace("FIRST", "{bisanas}").replace("LATER", later)
+}
+
+test "a plan that replants goes on replacing its losses after its last year" with scenarios {
+  with_sample(() => {
+    write_tended(`"to_year": 1, "replant": true`)
+    expect run_command("sheet p tend --year 3").stdout == """
+      job,line,column,east_m,south_m,side,species
+      plant,2,2,7.5,7.5,,Bisana
+      plant,2,7,32.5,7.5,,Bisana
+
+      """
+    write_tended(`"to_year": 1, "replant": false`)
+    expect run_command("sheet p tend --year 2") == CommandResult { stdout: sheet_heading }
+  })
+}
+
+test "a loss keeps its species and its square, and new planting takes the rest" with scenarios {
+  with_sample(() => {
+    write_tended(`"replant": true`, bisanas_then(2, `"Weira": 9, "Bisana": 9`))
+    expect run_command("sheet p tend --year 2").stdout == """
+      job,line,column,east_m,south_m,side,species
+      plant,2,2,7.5,7.5,,Bisana
+      plant,2,5,22.5,7.5,,Bisana
+      plant,2,6,27.5,7.5,,Weira
+      plant,2,7,32.5,7.5,,Weira
+
+      """
+  })
+}
+
+test "a replacement is watered and paid for like any seedling" with scenarios {
+  with_sample(() => {
+    write_tended(`"to_year": 1, "watering_years": 2, "replant": true`)
+    expect run_command("sheet p tend --year 3").stdout == """
+      job,line,column,east_m,south_m,side,species
+      plant,2,2,7.5,7.5,,Bisana
+      plant,2,7,32.5,7.5,,Bisana
+      water,2,2,7.5,7.5,,Bisana
+      water,2,7,32.5,7.5,,Bisana
+
+      """
+    var diary = """
+      year,weather,wall_built_m,wall_missing_m,watered,planted,workdays,workdays_offered
+      1,normal,0,0,4,4,3.00,50.00
+      2,normal,0,0,4,2,2.00,50.00
+
+      """
+    for year in 3..=100 { diary.add("{year},normal,0,0,2,2,1.50,50.00\n") }
+    expect run_command("work p tend").stdout == diary
+  })
+}
+
+test "a surveyed seedling isn't replaced, nor a loss where a tree has reached 2 m" with scenarios {
+  with_sample(() => {
+    trees = "Zigba,22,7,1.9,5\nBisana,32,7,1,5\n"
+    write_tended(`"to_year": 1, "replant": true`, bisanas_then(2, `"Bisana": 9`), trees)
+    expect run_command("sheet p tend --year 2").stdout
+      == sheet_heading + "plant,2,2,7.5,7.5,,Bisana\n"
+  })
+}
+
+test "needs counts replacements as planted, and ends with the new planting" with scenarios {
+  with_sample(() => {
+    write_tended(
+      `"to_year": 2, "heirs_per_old_tree": 9, "replant": true`,
+      bisanas_then(3, `"Weira": 9, "Bisana": 9`),
+      "Bisana,37,7,2,50\n",
+    )
+    expect run_command("needs p tend").stdout == """
+      year,species,target,heirs,planted,short,lacks
+      1,Weira,9,0,0,9,seedlings
+      1,Bisana,9,0,3,6,seedlings
+      2,Weira,9,0,1,8,room
+      2,Bisana,9,0,3,6,room
+
+      """
+  })
+}
+
+test "a loss that the next year's offer doesn't cover is forgotten" with scenarios {
+  with_sample(() => {
+    lean = each(
+      `"workdays": 50, "seedlings": {"Bisana": 1}`,
+      `"workdays": 0.99, "seedlings": {"Bisana": 9}`,
+    )
+    offers = [
+      plenty.replace("100", "1"),
+      `{"from_year": 2, "to_year": 2, LEAN}`.replace("LEAN", lean),
+      plenty.replace(`"from_year": 1`, `"from_year": 3`),
+    ]
+
+    write_tended(`"to_year": 1, "replant": true`, offers.join(", "))
+    for year in [2, 3] {
+      expect run_command("sheet p tend --year {year}").stdout
+        == sheet_heading + "plant,2,2,7.5,7.5,,Bisana\n"
+    }
+  })
+}
+
+test "a file whose replant isn't true or false is refused" with scenarios {
+  with_sample(() => {
+    write_tended(`"replant": "yes"`)
+    outcome = run_command("sheet p tend")
+    expect outcome.exit_code == 1 and outcome.stdout == "" and outcome.stderr.contains("replant")
+  })
+}

@@ -2,7 +2,7 @@
 import ./canopy { Canopy }
 import ./grid { Square }
 import ./heirs { heirs_of, target_of }
-import ./parish { HeirsPerOldTree, Offer, Planting, Zone }
+import ./parish { HeirsPerOldTree, Offer, Planting, Year, Zone }
 import ./site { Site, is_beside_entrance, is_soil }
 import ./stand { SpeciesId, Tree, census }
 import ./study { Study }
@@ -77,27 +77,38 @@ data Candidate {
   light_need: F64 = 0.0,  // as a share of daylight
 }
 
-// Chooses up to `limit` seedlings, one to a square of `land`. Each is of the species that's then
-// shortest of young trees, among those that suit the square.
+// A year's seedlings. The first `replaced` of them take the place of losses, and the rest are new.
+pub data Chosen { seedlings: List<Tree> = [], replaced: Size = 0 }
+
+// Chooses up to `limit` seedlings, one to a square of `land`. If the plan replants, last year's
+// losses come first. Each new seedling is of the species that's then shortest of young trees, among
+// those that suit the square.
 pub fn choose(
   study: Study,
   planting: Planting,
+  year: Year,
   land: [Square],
   trees: [Tree],
+  losses: [Tree],
   offer: Offer,
   limit: Int,
-) -> List<Tree> {
+) -> Chosen {
   require limit >= 0
-  claim result.size <= limit
-  claim every seedling in result { is_well_placed(study.site, seedling) }
-  claim every seedling in result { land.has(seedling.square) }
-  claim every seedling in result { is_planted_seedling(seedling) }
-  claim is_within_stock(study, offer, result)
+  claim result.seedlings.size <= limit
+  claim every seedling in result.seedlings { is_well_placed(study.site, seedling) }
+  claim every seedling in result.seedlings { land.has(seedling.square) }
+  claim every seedling in result.seedlings { is_planted_seedling(seedling) }
+  claim is_within_stock(study, offer, result.seedlings)
   claim if planting.heirs_per_old_tree is some(per_old_tree) {
-    is_within_target(study, per_old_tree, trees, result) and every seedling in result {
-      has_enough_light(study, canopy.measure(study.site, study.species, trees).0, seedling)
-    }
+    is_within_target(study, per_old_tree, trees, result.seedlings)
+      and every seedling in result.seedlings {
+        has_enough_light(study, canopy.measure(study.site, study.species, trees).0, seedling)
+      }
   }
+
+  is_replacing = planting.replant and not losses.is_empty()
+  is_planting_year = planting.from_year <= year <= planting.to_year
+  if not is_replacing and not is_planting_year { return Chosen {} }
 
   stock = study.species.map(species => {
     if planting.includes(species) { offer.seedlings_of(species) } else { 0 }
@@ -110,6 +121,15 @@ pub fn choose(
 
   (crowns, _) = canopy.measure(study.site, study.species, trees)
   var seedlings = List<Tree>()
+  if is_replacing {
+    room = vacant(crowns, land, trees).filter(square => study.site.may_plant(square))
+    seedlings = replace_losses(losses, room, crowns, edit candidates, limit)
+  }
+
+  replaced = seedlings.size
+  if not is_planting_year { return Chosen { seedlings, replaced } }
+
+  refilled = Set.of(seedlings.map(seedling => seedling.square))
   for square in best_first(crowns, land, trees) {
     invariant candidates.size == study.species.size and every id in 0..candidates.size {
       0 <= candidates[id].most <= offer.seedlings_of(study.species[id]) - census(seedlings, id)
@@ -126,14 +146,40 @@ pub fn choose(
     }
 
     if seedlings.size == limit or candidates.all(candidate => candidate.most == 0) { break }
-    if not study.site.may_plant(square) { continue }
+    if refilled.has(square) or not study.site.may_plant(square) { continue }
     species = scarcest(candidates, crowns.floor_light.at(square)) else continue
-    candidates[species].most -= 1
-    candidates[species].young += 1
-    seedlings.push(Tree { species, square, origin: :planted, height_m: nursery_height_m, age: 1 })
+    seedlings.push(take_seedling(edit candidates, species, square))
+  }
+
+  Chosen { seedlings, replaced }
+}
+
+// Takes the losses in reading order. A replacement has to suit its square as any seedling does, so
+// that it too keeps within the offer, and to the plan's target if there is one.
+fn replace_losses(
+  losses: [Tree],
+  room: [Square],
+  crowns: Canopy,
+  edit candidates: [Candidate],
+  limit: Int,
+) -> List<Tree> {
+  var seedlings = List<Tree>(), room_left = Set.of(room)
+  for loss in losses.sorted_by(loss => (loss.square.row, loss.square.column)) {
+    if seedlings.size == limit { break }
+    if not room_left.has(loss.square) { continue }
+    if not candidates[loss.species].suits(crowns.floor_light.at(loss.square)) { continue }
+    room_left.swap_remove(loss.square)
+    seedlings.push(take_seedling(edit candidates, loss.species, loss.square))
   }
 
   seedlings
+}
+
+// The seedling counts among its species' young trees at once.
+fn take_seedling(edit candidates: [Candidate], species: SpeciesId, square: Square) -> Tree {
+  candidates[species].most -= 1
+  candidates[species].young += 1
+  Tree { species, square, origin: :planted, height_m: nursery_height_m, age: 1 }
 }
 
 fn with_target(
@@ -170,8 +216,8 @@ fn scarcest(candidates: [Candidate], light: F64) -> SpeciesId? {
 
   var best: SpeciesId? = none
   for id, candidate in candidates {
-    suits = candidate.most > 0 and light >= candidate.light_need
-    if suits and (best is not some(other) or candidate.is_scarcer_than(candidates[other])) {
+    if candidate.suits(light)
+        and (best is not some(other) or candidate.is_scarcer_than(candidates[other])) {
       best = id
     }
   }
@@ -179,19 +225,25 @@ fn scarcest(candidates: [Candidate], light: F64) -> SpeciesId? {
   best
 }
 
+fn Candidate.suits(self, light: F64) -> Bool { @most > 0 and light >= @light_need }
+
 fn Candidate.is_scarcer_than(self, other: Candidate) -> Bool {
   @young * other.old_trees < other.young * @old_trees
 }
 
-// The vacant squares with enough light, brightest and most sheltered first. Wild seedlings don't
-// fill a square, since few of them last.
+// The vacant squares, brightest and most sheltered first.
 fn best_first(crowns: Canopy, land: [Square], trees: [Tree]) -> List<Square> {
+  vacant(crowns, land, trees)
+    .sorted_by(square => -crowns.floor_light.at(square) * (1.0 - crowns.exposure.at(square)))
+}
+
+// The squares with room and light for a seedling. Wild seedlings don't fill a square, since few of
+// them last.
+fn vacant(crowns: Canopy, land: [Square], trees: [Tree]) -> List<Square> {
   var is_taken = crowns.floor_light.map_squares(_ => false)
   for tree in trees {
     if tree.origin is :planted or not canopy.is_seedling(tree) { is_taken.at(tree.square) = true }
   }
 
-  land
-    .filter(square => not is_taken.at(square) and crowns.floor_light.at(square) >= least_light)
-    .sorted_by(square => -crowns.floor_light.at(square) * (1.0 - crowns.exposure.at(square)))
+  land.filter(square => not is_taken.at(square) and crowns.floor_light.at(square) >= least_light)
 }

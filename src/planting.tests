@@ -14,7 +14,8 @@ fn chosen(
   planting: Planting = Planting { zone: :gaps },
 ) -> List<Tree> {
   sample = small_study()
-  choose(sample, planting, land_in(planting.zone, sample.site, none), trees, offer, limit)
+  land = land_in(planting.zone, sample.site, none)
+  choose(sample, planting, 1, land, trees, [], offer, limit).seedlings
 }
 
 test "with seedlings to spare, every square of forest is planted but those beside the entrance" {
@@ -136,10 +137,93 @@ test "a square that's too dark for every species is passed over, and planting go
   sample.species[weira].light_need = 100.0
   squares = [Planting { zone: :gaps, heirs_per_old_tree: 1 }, Planting { zone: :gaps }].map(
     planting => {
-      choose(sample, planting, [open, shaded_rim, gap], trees, offer_of(9, 0), 9)
+      choose(sample, planting, 1, [open, shaded_rim, gap], trees, [], offer_of(9, 0), 9).seedlings
         .map(seedling => seedling.square)
     }
   )
 
   expect squares == [[gap, open], [gap, shaded_rim, open]]
+}
+
+fn loss(species: SpeciesId, column: Int, row: Int) -> Tree {
+  tree(species, column, row, 0.5, :planted)
+}
+
+// New planting has ended by year 2, which is the year that `replanted` chooses for.
+const tending = Planting { zone: :gaps, to_year: 1, replant: true }
+
+// Each seedling's species, column and row.
+fn replanted(
+  losses: [Tree],
+  trees: [Tree] = [],
+  offer: Offer = offer_of(9, 9),
+  limit: Int = 99,
+  planting: Planting = tending,
+  sample: Study = small_study(),
+) -> List<(Int, Int, Int)> {
+  land = land_in(planting.zone, sample.site, none)
+  choose(sample, planting, 2, land, trees, losses, offer, limit).seedlings
+    .map(seedling => (Int(seedling.species), seedling.square.column, seedling.square.row))
+}
+
+test "losses are replaced in reading order, as far as the seedlings and workdays go" {
+  losses = [loss(bisana, 2, 6), loss(weira, 7, 2), loss(weira, 3, 5), loss(weira, 6, 2)]
+  expect replanted(losses) == [(weira, 6, 2), (weira, 7, 2), (weira, 3, 5), (bisana, 2, 6)]
+  expect replanted(losses, limit: 2) == [(weira, 6, 2), (weira, 7, 2)]
+  expect replanted(losses, offer: offer_of(1, 9)) == [(weira, 6, 2), (bisana, 2, 6)]
+  expect replanted(losses, planting: Planting { ..tending, replant: false }) == []
+}
+
+test "a loss is passed over if its square has a tree of 2 m, or deep shade" {
+  losses = [loss(weira, 6, 2), loss(weira, 7, 2), loss(weira, 3, 6)]
+  trees = [
+    tree(bisana, 6, 2, 1.99),
+    tree(bisana, 7, 2, 2.0),
+    tree(weira, 2, 6, 20.0),
+    tree(weira, 3, 5, 20.0),
+    tree(weira, 4, 6, 20.0),
+  ]
+  expect replanted(losses, trees) == [(weira, 6, 2)]
+}
+
+test "replacements come before new planting, and count among their species' young trees" {
+  losses = [loss(weira, 2, 2), loss(weira, 7, 6)]
+  seedlings =
+    replanted(losses, offer: offer_of(99, 99), planting: Planting { ..tending, to_year: 2 })
+  expect seedlings[..2] == [(weira, 2, 2), (weira, 7, 6)]
+  expect seedlings[2..5].map(seedling => seedling.0) == [bisana, bisana, weira]
+  expect seedlings.size == 21
+    and Set.of(seedlings.map(((_, column, row)) => (column, row))).size == 21
+}
+
+test "the square of a loss that's passed over is left to new planting" {
+  seedlings = replanted([loss(weira, 2, 2)], offer: offer_of(0, 99), planting: Planting {
+    ..tending,
+    to_year: 2,
+  })
+
+  expect seedlings.has((bisana, 2, 2))
+}
+
+test "a replacement doesn't take its species past a target" {
+  // The sample has one old bisana, and a wild one has just become its heir.
+  losses = [loss(bisana, 2, 2), loss(bisana, 7, 6)]
+  replaced = [1, 2, 3].map(heirs_per_old_tree => {
+    replanted(losses, [tree(bisana, 0, 0, 2.0)], planting: Planting {
+      ..tending,
+      heirs_per_old_tree,
+    })
+  })
+
+  expect replaced == [[], [(bisana, 2, 2)], [(bisana, 2, 2), (bisana, 7, 6)]]
+}
+
+test "with a target, a replacement needs its species' light, and otherwise only a quarter" {
+  var sample = small_study()
+  sample.species[weira].light_need = 100.0
+  (losses, trees) = ([loss(weira, 3, 6)], [tree(weira, 2, 6, 15.0)])
+  with_target = Planting { ..tending, heirs_per_old_tree: 9 }
+  expect replanted(losses, trees, sample: sample) == [(weira, 3, 6)]
+  expect replanted(losses, trees, planting: with_target, sample: sample) == []
+  expect replanted(losses, planting: with_target, sample: sample) == [(weira, 3, 6)]
 }

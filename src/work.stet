@@ -1,10 +1,10 @@
 // How the volunteers spend a year's workdays: first on the wall, then on watering what they've
-// already planted, and last on planting more.
+// already planted, and last on replacing what died and planting more.
 import ./canopy
 import ./grid { Square, square_metres }
 import ./parish { Costs, Offer, Plan, Workdays, Year }
 import ./planting {
-  has_enough_light, is_planted_seedling, is_well_placed, is_within_stock, is_within_target,
+  Chosen, has_enough_light, is_planted_seedling, is_well_placed, is_within_stock, is_within_target,
 }
 import ./stand { Tree }
 import ./study { Study }
@@ -38,6 +38,7 @@ pub fn Layout.new(study: Study, plan: Plan) -> Layout {
 pub data Work {
   wall_sections: Size,
   planted: List<Tree>,
+  replaced: Size,  // how many of those, from the first, take the place of a loss
   // Positions in the stand, once the planted trees have been added at its end.
   watered: List<Int>,
   workdays: Workdays,
@@ -75,6 +76,7 @@ pub fn schedule(
   year: Year,
   offer: Offer,
   trees: [Tree],
+  losses: [Tree],
   missing_sections: Size,
 ) -> Work {
   claim keeps_the_rules(study, offer, result)
@@ -106,18 +108,11 @@ pub fn schedule(
   left -= costs.watering * watered.size
 
   seedling_cost = costs.of_seedling(watering_years)
-  planted: List<Tree> = if layout.plan.planting is some(wish)
-      and wish.from_year <= year <= wish.to_year {
-    planting.choose(
-      study,
-      wish,
-      layout.planting_land,
-      trees,
-      offer,
-      affordable(left, seedling_cost),
-    )
+  Chosen { seedlings: planted, replaced } = if layout.plan.planting is some(wish) {
+    limit = affordable(left, seedling_cost)
+    planting.choose(study, wish, year, layout.planting_land, trees, losses, offer, limit)
   } else {
-    []
+    Chosen {}
   }
 
   left -= seedling_cost * planted.size
@@ -125,7 +120,7 @@ pub fn schedule(
     watered.append(List.filled_by(planted.size, at => trees.size + at))
   }
 
-  Work { wall_sections, planted, watered, workdays: offer.workdays - left }
+  Work { wall_sections, planted, replaced, watered, workdays: offer.workdays - left }
 }
 
 // The most jobs that fit in the workdays.

@@ -12,7 +12,7 @@ fn scheduled(
   sample = small_study()
   var offer = Offer { from_year: 1, to_year: 100, workdays: Workdays(workdays) }
   offer.seedlings["weira"] = 6
-  schedule(sample, Layout.new(sample, plan), year, offer, trees, missing_sections)
+  schedule(sample, Layout.new(sample, plan), year, offer, trees, [], missing_sections)
 }
 
 fn totals(work: Work) -> Text {
@@ -78,7 +78,7 @@ test "nothing is planted in the gateway of an entrance that stands back from the
   sample = Study { ..small_study(), site: samples.site_of("....fff\n=E==fCf\n....fff") }
   var offer = Offer { from_year: 1, to_year: 1, workdays: 99 }
   offer.seedlings["weira"] = 99
-  planted = schedule(sample, Layout.new(sample, everything), 1, offer, [], 0).planted
+  planted = schedule(sample, Layout.new(sample, everything), 1, offer, [], [], 0).planted
   expect not planted.any(seedling => seedling.square == Square { column: 4, row: 1 })
   expect planted.size == 7
 }
