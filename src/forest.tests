@@ -3,7 +3,7 @@ import ./grid { Square }
 import ./openings { open_study, stretches_of }
 import ./parish { Offer, Plan, Planting, Walling, Workdays, Zone }
 import ./samples { bisana, small_study, tree, weira }
-import ./targets { each_year, modelled, target_study }
+import ./targets { each_year, modelled, replanting_study, target_study }
 import ./wall { Line }
 
 fn records(sample: Study, plan: Plan, luck: Luck) -> List<Record> {
@@ -23,6 +23,7 @@ test "any plan keeps the parish's rules for a century" (
   watering_years: Few,
   workdays: Days,
   weiras: Few,
+  replant: Bool,
 ) {
   set_time_limit(120s)
   var sample = small_study()
@@ -32,7 +33,7 @@ test "any plan keeps the parish's rules for a century" (
   plan = Plan {
     name: "any",
     wall: setback_m.map(metres => Walling { setback_m: metres }),
-    planting: Planting { zone, watering_years },
+    planting: Planting { zone, watering_years, replant },
   }
 
   var before = sample.survey
@@ -275,19 +276,38 @@ test "the share of dry years is the parish's" {
 test "in any parish, planting to a target agrees with a slow model" (seed: Int) {
   set_time_limit(120s)
   sample = target_study(seed)
-  each_year(sample, Luck { seed, run: 1 }, (before, record) => {
-    expect record.work.planted == modelled(sample, before, record).planted
+  each_year(sample, Luck { seed, run: 1 }, (before, losses, record) => {
+    expect record.work.planted == modelled(sample, before, losses, record).planted
   })
+}
+
+test "in any parish, replanting agrees with a slow model" {
+  set_time_limit(120s)
+  var replaced = 0, passed_over = Map<Text, Int>()
+  for seed in 0..300 {
+    sample = replanting_study(seed)
+    each_year(sample, Luck { seed, run: 1 }, (before, losses, record) => {
+      model = modelled(sample, before, losses, record)
+      expect record.work.planted == model.planted
+      expect record.work.replaced == losses.size - model.passed_over.size
+      replaced += record.work.replaced
+      for reason in model.passed_over { passed_over.increment(reason) }
+    })
+  }
+
+  expect replaced > 1000 and passed_over.size == 6 and passed_over.all((_, losses) => losses > 5)
 }
 
 // The light is what each seedling then meets, once they're all in the ground.
 test "in any parish, no species is planted past its target, or where shade could kill it" {
   set_time_limit(120s)
   var planted = 0, reached = 0
+  replant = each(false, true)
   for seed in 0..100 {
-    sample = target_study(seed)
+    var sample = target_study(seed)
+    if edit sample.parish.plans[0].planting is some(wish) { wish.replant = replant }
     per_old_tree = sample.parish.plans[0].planting?.heirs_per_old_tree else panic("it has a target")
-    each_year(sample, Luck { seed, run: 1 }, (before, record) => {
+    each_year(sample, Luck { seed, run: 1 }, (before, _, record) => {
       after = before + record.work.planted
       (_, light) = canopy.measure(sample.site, sample.species, after)
       for at in before.size..after.size {

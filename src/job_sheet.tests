@@ -1,5 +1,5 @@
 import ./samples
-import ./targets { target_study }
+import ./targets { replanting_study, target_study }
 
 const compass = [("north", 0, -1), ("east", 1, 0), ("south", 0, 1), ("west", -1, 0)]
 
@@ -41,8 +41,9 @@ fn place(square: Square) -> Text {
 test "in any parish, a sheet has the walling, planting and watering that were done" {
   set_time_limit(120s)
   var listed = Map<Text, Int>()
+  replant = each(false, true)
   for seed in 0..60 {
-    var sample = target_study(seed)
+    var sample = if replant { replanting_study(seed) } else { target_study(seed) }
     does_last = seed % 2 == 0
     sample.parish.wall_life_years = if does_last { Int.max_value() } else { 1 }
     if seed % 3 == 0 and edit sample.parish.plans[0].planting is some(wish) {

@@ -12,11 +12,14 @@ fn modelled_lack(model: Model, id: Int) -> Text {
 test "in any parish, the needs are those of a slow model" {
   set_time_limit(120s)
   var lacks = Map<Text, Int>()
+  replant = each(false, true)
   for seed in 0..100 {
-    (sample, luck) = (target_study(seed), Luck { seed, run: 2 })
+    var sample = target_study(seed)
+    if edit sample.parish.plans[0].planting is some(wish) { wish.replant = replant }
+    luck = Luck { seed, run: 2 }
     var expected = "year,species,target,heirs,planted,short,lacks\n"
-    each_year(sample, luck, (before, record) => {
-      model = modelled(sample, before, record)
+    each_year(sample, luck, (before, losses, record) => {
+      model = modelled(sample, before, losses, record)
       if not (model.wish.from_year <= record.year <= model.wish.to_year) { return }
       for id in 0..4 {
         if not model.is_in_plan(id) or model.old_trees(id) == 0 { continue }

@@ -1,4 +1,5 @@
-// A slow model of planting to a target, and parishes that do it, for several modules' tests.
+// A slow model of planting, and parishes that plant to a target or replant, for several modules'
+// tests.
 import random
 import ./canopy
 import ./forest { Luck, Record }
@@ -52,12 +53,37 @@ pub fn target_study(seed: Int) -> Study {
   sample
 }
 
-// Passes on the record of each of the first 32 years, with the trees that the year began with.
-pub fn each_year(sample: Study, luck: Luck, check: fn([Tree], Record)) {
-  var before = sample.survey
+// The same parish, but its plan replants, may have no target, and stops new planting sooner.
+pub fn replanting_study(seed: Int) -> Study {
+  var rng = random.stream(seed, 1), sample = target_study(seed)
+
+  // Crowns have to close quickly for a square to be planted and then lose its light.
+  if rng.chance(0.3) {
+    for edit species in sample.species[..2] { species.growth_cm = 400.0 }
+  }
+
+  edit wish = sample.parish.plans[0].planting else panic("the plan plants")
+  wish.replant = true
+  wish.to_year = 3 + rng.below(20)
+  if rng.chance(0.4) { wish.heirs_per_old_tree = none }
+  sample
+}
+
+// Passes on the record of each of the first 32 years, with the trees that the year began with and
+// the losses of the year before. Those are found from the squares that planted trees have left.
+pub fn each_year(sample: Study, luck: Luck, check: fn([Tree], [Tree], Record)) {
+  var before = sample.survey, losses = List<Tree>()
   layout = Layout.new(sample, sample.parish.plans[0])
   _ = forest.grow(sample, layout, luck, 32, (grown, record) => {
-    check(before, record)
+    check(before, losses, record)
+    losses = (before + record.work.planted).filter(tree => {
+      tree.origin is :planted
+        and tree.height_m < 2.0
+        and not grown.stand.trees.any(
+          left => left.origin is :planted and left.square == tree.square
+        )
+    })
+
     before = grown.stand.trees
   })
 }
@@ -69,12 +95,13 @@ pub data Model {
   offer: Offer,
   trees: List<Tree>,
   planted: List<Tree>,
+  passed_over: List<Text> = [],  // why, for each loss that wasn't replaced
   quarters_left: Int,
   squares_left: List<(Square, F64)>,  // best first, with their light
 }
 
 // Plants the year's seedlings. Only the year and its walling are taken from the record.
-pub fn modelled(sample: Study, before: [Tree], record: Record) -> Model {
+pub fn modelled(sample: Study, before: [Tree], losses: [Tree], record: Record) -> Model {
   plan = sample.parish.plans[0]
   wish = plan.planting else panic("the plan plants")
   offer = sample.parish.offer_in(record.year)
@@ -97,20 +124,58 @@ pub fn modelled(sample: Study, before: [Tree], record: Record) -> Model {
     squares_left: [],
   }
 
+  if wish.replant {
+    for square in sample.site.map.squares() {
+      for loss in losses {
+        if loss.square == square { model.replace_loss(loss) }
+      }
+    }
+  }
+
   is_planting_year = wish.from_year <= record.year <= wish.to_year
   for (square, light) in squares {
-    neediest = [0, 1, 2, 3][..]
-      .filter(id => model.suits(id, light))
-      .min_by(id => (F64(model.heirs(id)) / F64(model.old_trees(id)), id))
+    if model.planted.any(tree => tree.square == square) { continue }
+    neediest =
+      [0, 1, 2, 3][..].filter(id => model.suits(id, light)).min_by(id => (model.plenty(id), id))
     if is_planting_year and model.quarters_left >= model.seedling_cost() and neediest is some(id) {
-      model.planted.push(Tree { species: id, square, origin: :planted, height_m: 0.5, age: 1 })
-      model.quarters_left -= model.seedling_cost()
+      model.plant(id, square)
     } else {
       model.squares_left.push((square, light))
     }
   }
 
   model
+}
+
+fn Model.plant(edit self, id: Size, square: Square) {
+  @planted.push(Tree { species: id, square, origin: :planted, height_m: 0.5, age: 1 })
+  @quarters_left -= @seedling_cost()
+}
+
+fn Model.replace_loss(edit self, loss: Tree) {
+  if @obstacle_to(loss) is some(reason) {
+    @passed_over.push(reason)
+  } else {
+    @plant(loss.species, loss.square)
+  }
+}
+
+fn Model.obstacle_to(self, loss: Tree) -> Text? {
+  light = canopy.measure(@sample.site, @sample.species, @trees).0.floor_light.at(loss.square)
+  if @trees.any(tree => tree.square == loss.square and tree.height_m >= 2.0) { return "tree" }
+  if light < 0.25 { return "deep shade" }
+  if not @is_in_stock(loss.species) { return "seedlings" }
+  if @quarters_left < @seedling_cost() { return "workdays" }
+  if @wish.heirs_per_old_tree is none { return none }
+  if @heirs(loss.species) >= @target(loss.species) { return "target" }
+  if light < @sample.species[loss.species].light_need / 100.0 { return "light need" }
+  none
+}
+
+// The species with the least of this gets the next square.
+fn Model.plenty(self, id: Int) -> F64 {
+  if @wish.heirs_per_old_tree is not none { return F64(@heirs(id)) / F64(@old_trees(id)) }
+  F64((@trees + @planted).count(tree => tree.species == id and tree.origin is not :surveyed_old))
 }
 
 fn vacant_squares(sample: Study, wish: Planting, trees: [Tree]) -> List<(Square, F64)> {
@@ -154,8 +219,8 @@ pub fn Model.is_in_stock(self, id: Int) -> Bool {
 pub fn Model.suits(self, id: Int, light: F64) -> Bool {
   @is_in_plan(id)
     and @is_in_stock(id)
-    and @heirs(id) < @target(id)
-    and light >= @sample.species[id].light_need / 100.0
+    and (@wish.heirs_per_old_tree is none
+      or (@heirs(id) < @target(id) and light >= @sample.species[id].light_need / 100.0))
 }
 
 pub fn Model.seedling_cost(self) -> Int {
