@@ -127,10 +127,9 @@ pub fn choose(
   }
 
   replaced = seedlings.size
-  if not is_planting_year { return Chosen { seedlings, replaced } }
-
   refilled = Set.of(seedlings.map(seedling => seedling.square))
-  for square in best_first(crowns, land, trees) {
+  new_squares: List<Square> = if is_planting_year { best_first(crowns, land, trees) } else { [] }
+  for square in new_squares {
     invariant candidates.size == study.species.size and every id in 0..candidates.size {
       0 <= candidates[id].most <= offer.seedlings_of(study.species[id]) - census(seedlings, id)
     }
@@ -163,8 +162,15 @@ fn replace_losses(
   edit candidates: [Candidate],
   limit: Int,
 ) -> List<Tree> {
+  require limit >= 0
+  claim result.size <= limit
+  claim every seedling in result { room.has(seedling.square) and is_planted_seedling(seedling) }
+  claim is_drawn_from(old candidates, crowns, result, candidates)
+
   var seedlings = List<Tree>(), room_left = Set.of(room)
   for loss in losses.sorted_by(loss => (loss.square.row, loss.square.column)) {
+    invariant is_drawn_from(old candidates, crowns, seedlings, candidates)
+
     if seedlings.size == limit { break }
     if not room_left.has(loss.square) { continue }
     if not candidates[loss.species].suits(crowns.floor_light.at(loss.square)) { continue }
@@ -173,6 +179,26 @@ fn replace_losses(
   }
 
   seedlings
+}
+
+// Each seedling has its candidate's light, and `left` is what remains once they've all been taken.
+spec fn is_drawn_from(
+  candidates: [Candidate],
+  crowns: Canopy,
+  seedlings: [Tree],
+  left: [Candidate],
+) -> Bool {
+  left.size == candidates.size
+    and (every id in 0..left.size {
+      min(candidates[id].most, 0) <= left[id].most == candidates[id].most - census(seedlings, id)
+        and identical(left[id].light_need, candidates[id].light_need)
+        and heirs_of(seedlings, id) == census(seedlings, id)
+    })
+    and every seedling in seedlings {
+      seedling.species < candidates.size
+        and crowns.floor_light.has(seedling.square)
+        and crowns.floor_light.at(seedling.square) >= candidates[seedling.species].light_need
+    }
 }
 
 // The seedling counts among its species' young trees at once.
