@@ -8,7 +8,9 @@ import ./planting { has_enough_light, is_within_target }
 import ./stand { Account, Stand, Tree, balance, census }
 import ./study { Study }
 import ./wall { Side, Wall, went_up }
-import ./work { Layout, Work, is_in_gateway, keeps_the_rules, waters_planted_seedlings }
+import ./work {
+  Layout, Work, is_in_gateway, keeps_the_rules, replants_by_the_rules, waters_planted_seedlings,
+}
 
 pub type RunNumber = u32 where it >= 1, "must be at least 1"
 
@@ -37,7 +39,7 @@ pub data Record {
 
 // The forest on the day of the survey.
 pub fn Forest.new(study: Study, layout: Layout, luck: Luck) -> Forest {
-  claim identical(result.stand.trees, study.survey)
+  claim identical(result.stand.trees, study.survey) and result.stand.losses.is_empty()
   claim result.wall.is_standing == List.filled(layout.line?.sections.size else 0, false)
 
   Forest {
@@ -67,6 +69,9 @@ fn Forest.step(edit self, study: Study, layout: Layout, year: Year) -> Record {
         )
       }
   }
+
+  // Each replacement is for one of the losses that the last year left.
+  claim replants_by_the_rules(layout.plan, year, old @stand.trees, old @stand.losses, result.work)
 
   // Nature gets every tree that was alive, along with those planted, and only it changes them.
   claim before nature.pass_year(standing) {

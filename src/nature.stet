@@ -43,6 +43,10 @@ pub fn pass_year(
   // The only trees that nature adds are wild, and they come up only on forest or pasture.
   claim before Stand.pass_year(_, _, seedlings) { are_wild(site, seedlings) }
 
+  // The stand is left as that one year leaves it, with that year's losses.
+  claim Stand.pass_year.calls.size == 1
+  claim last Stand.pass_year(left) returned _ and identical(left, stand)
+
   (crowns, light) = canopy.measure(site, all_species, stand.trees)
   var fates = List<Fate>()
   for at, tree in stand.trees {

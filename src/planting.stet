@@ -49,6 +49,27 @@ pub spec fn has_enough_light(study: Study, crowns: Canopy, seedling: Tree) -> Bo
     and crowns.floor_light.at(seedling.square) >= study.species[seedling.species].light_need / 100.0
 }
 
+// Each of the first `replaced` seedlings has the species and the square of a loss, and no other
+// seedling goes in that square.
+pub spec fn replaces_once(losses: [Tree], seedlings: [Tree], replaced: Int) -> Bool {
+  replaced <= seedlings.size and every at in 0..replaced {
+    seedling = seedlings[at]
+    losses.any(loss => loss.species == seedling.species and loss.square == seedling.square)
+      and every later in at + 1..seedlings.size { seedlings[later].square != seedling.square }
+  }
+}
+
+// None of the first `replaced` seedlings goes where there's a living planted tree, or one of 2 m.
+pub spec fn crowds_nothing(trees: [Tree], seedlings: [Tree], replaced: Int) -> Bool {
+  replaced <= seedlings.size and every at in 0..replaced { is_free(trees, seedlings[at].square) }
+}
+
+spec fn is_free(trees: [Tree], square: Square) -> Bool {
+  every tree in trees {
+    tree.square != square or (tree.origin is not :planted and tree.height_m < 2.0)
+  }
+}
+
 // The squares that a plan may ever plant. Pasture is planted only if the plan's wall takes it in.
 pub fn land_in(zone: Zone, site: Site, line: Line?) -> List<Square> {
   site.map.squares().filter(square => match zone {
@@ -105,6 +126,11 @@ pub fn choose(
         has_enough_light(study, canopy.measure(study.site, study.species, trees).0, seedling)
       }
   }
+
+  claim replaces_once(losses, result.seedlings, result.replaced)
+  claim crowds_nothing(trees, result.seedlings, result.replaced)
+  claim planting.replant or result.replaced == 0
+  claim planting.from_year <= year <= planting.to_year or result.replaced == result.seedlings.size
 
   is_replacing = planting.replant and not losses.is_empty()
   is_planting_year = planting.from_year <= year <= planting.to_year
@@ -166,10 +192,12 @@ fn replace_losses(
   claim result.size <= limit
   claim every seedling in result { room.has(seedling.square) and is_planted_seedling(seedling) }
   claim is_drawn_from(old candidates, crowns, result, candidates)
+  claim replaces_once(losses, result, result.size)
 
   var seedlings = List<Tree>(), room_left = Set.of(room)
   for loss in losses.sorted_by(loss => (loss.square.row, loss.square.column)) {
     invariant is_drawn_from(old candidates, crowns, seedlings, candidates)
+    invariant every seedling in seedlings { not room_left.has(seedling.square) }
 
     if seedlings.size == limit { break }
     if not room_left.has(loss.square) { continue }
@@ -266,8 +294,15 @@ fn best_first(crowns: Canopy, land: [Square], trees: [Tree]) -> List<Square> {
 // The squares with room and light for a seedling. Wild seedlings don't fill a square, since few of
 // them last.
 fn vacant(crowns: Canopy, land: [Square], trees: [Tree]) -> List<Square> {
+  claim every square in result { land.has(square) and is_free(trees, square) }
+
   var is_taken = crowns.floor_light.map_squares(_ => false)
-  for tree in trees {
+  for at, tree in trees {
+    invariant every earlier in trees[..at] {
+      (earlier.origin is not :planted and earlier.height_m < 2.0)
+        or (is_taken.has(earlier.square) and is_taken.at(earlier.square))
+    }
+
     if tree.origin is :planted or not canopy.is_seedling(tree) { is_taken.at(tree.square) = true }
   }
 

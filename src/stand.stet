@@ -49,6 +49,7 @@ pub type Stand {
 
 pub fn Stand.new(species_count: Size, take trees: List<Tree>) -> Stand {
   claim identical(result.trees, old trees) and result.accounts.size == species_count
+  claim result.losses.is_empty()
 
   accounts = opening_accounts(species_count, trees)
   Stand { trees, accounts }
@@ -104,6 +105,17 @@ spec fn survivors(trees: [Tree], fates: [Fate], count: Int) -> [Tree] {
   }
 }
 
+// Those of the first `count` trees that were planted, and die while they're under 2 m.
+spec fn lost(trees: [Tree], fates: [Fate], count: Int) -> [Tree] {
+  tree = trees.get(count - 1) else return []
+  earlier = lost(trees, fates, count - 1)
+  if fates.get(count - 1) is some(:dies_of(_)) and tree.origin is :planted and tree.height_m < 2.0 {
+    earlier + [tree]
+  } else {
+    earlier
+  }
+}
+
 // Takes one fate for each tree, in order, and then adds the seedlings that came up by themselves.
 pub fn Stand.pass_year(edit self, fates: [Fate], seedlings: [Tree]) {
   require fates.size == @trees.size
@@ -116,6 +128,9 @@ pub fn Stand.pass_year(edit self, fates: [Fate], seedlings: [Tree]) {
 
   // A tree that doesn't die is a year older, in the same place, and no other tree is added.
   claim identical(@trees, survivors(old @trees, fates, fates.size) + seedlings)
+
+  // No loss is kept from an earlier year, so none can be replaced again in a later one.
+  claim identical(@losses, lost(old @trees, fates, fates.size))
 
   @losses.clear()
   var living = List<Tree>()

@@ -4,7 +4,8 @@ import ./canopy
 import ./grid { Square, square_metres }
 import ./parish { Costs, Offer, Plan, Workdays, Year }
 import ./planting {
-  Chosen, has_enough_light, is_planted_seedling, is_well_placed, is_within_stock, is_within_target,
+  Chosen, crowds_nothing, replaces_once, has_enough_light, is_planted_seedling, is_well_placed,
+  is_within_stock, is_within_target,
 }
 import ./stand { Tree }
 import ./study { Study }
@@ -70,6 +71,22 @@ spec fn has_no_repeats(positions: [Int]) -> Bool {
   every a in 0..positions.size, b in 0..a { positions[a] != positions[b] }
 }
 
+// Only a plan that replants replaces anything, and outside its planting years it plants nothing
+// else.
+pub spec fn replants_by_the_rules(
+  plan: Plan,
+  year: Year,
+  trees: [Tree],
+  losses: [Tree],
+  work: Work,
+) -> Bool {
+  wish = plan.planting else return work.planted.is_empty() and work.replaced == 0
+  replaces_once(losses, work.planted, work.replaced)
+    and crowds_nothing(trees, work.planted, work.replaced)
+    and (wish.replant or work.replaced == 0)
+    and (wish.from_year <= year <= wish.to_year or work.replaced == work.planted.size)
+}
+
 pub fn schedule(
   study: Study,
   layout: Layout,
@@ -82,6 +99,7 @@ pub fn schedule(
   claim keeps_the_rules(study, offer, result)
   claim every seedling in result.planted { not is_in_gateway(layout.line, seedling.square) }
   claim waters_planted_seedlings(trees, result)
+  claim replants_by_the_rules(layout.plan, year, trees, losses, result)
   claim if layout.plan.planting?.heirs_per_old_tree is some(per_old_tree) {
     is_within_target(study, per_old_tree, trees, result.planted)
       and every seedling in result.planted {
