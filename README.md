@@ -85,7 +85,7 @@ corner, `height_m`, and `age` if it's known. A missing age is estimated from the
 | `offers` | the `workdays` and `seedlings` offered in *each* year, `from_year` to `to_year`. Periods can't overlap, and nothing is carried over |
 | `plans` | each has a `name`, and may have a `wall` and a `planting` |
 | `wall` | `setback_m` takes in the pasture within that distance of the forest (0), and `from_year` is when building starts (1) |
-| `planting` | `zone` is `gaps` for anywhere in the forest, or `edge` for the forest within 15 m of pasture, a field or the map's edge, and any pasture inside the wall. A clearing counts as pasture. Optional: `species` (all that are offered), `from_year` (1), `to_year` (100), `watering_years` (0) and `heirs_per_old_tree` (no target) |
+| `planting` | `zone` is `gaps` for anywhere in the forest, or `edge` for the forest within 15 m of pasture, a field or the map's edge, and any pasture inside the wall. A clearing counts as pasture. Optional: `species` (all that are offered), `from_year` (1), `to_year` (100), `watering_years` (0), `heirs_per_old_tree` (no target) and `replant` (`false`) |
 
 ## Planting to a target
 Give a planting `heirs_per_old_tree`, a whole number from 1 to 100, to plant what the old canopy lacks. The
@@ -120,6 +120,28 @@ afterwards, or 0. If it's short, `lacks` is the first of these that's true after
 | `workdays` | those left can't pay for another seedling, with its watering if the plan waters |
 | `room` | no square that's left suits it |
 
+## Replacing the seedlings that die
+Give a planting `"replant": true` to plant for a few years, and then go round each year replacing what died:
+
+    { "name": "tend", "wall": {}, "planting": { "zone": "gaps", "to_year": 5, "replant": true } }
+
+A **loss** is a seedling that the plan planted, and that died of any cause while under 2 m. A wild or
+surveyed one isn't a loss. The next year, volunteers replace each loss with a seedling of the same species,
+in the same square. They take the losses in reading order, after the walling and watering, and before any
+new planting. Replacing goes on after `to_year`, though new planting and the rows of `needs` stop then.
+
+They pass over a loss if:
+- its square now has a tree of 2 m or more, or under a quarter of the daylight
+- that year's offer has no seedling of its species left, or too few workdays. So offer both for the years
+  after `to_year` too
+- the plan has a target, and the species has reached it, or the square has less than its `light_need`
+
+A loss that's passed over is forgotten, and its square is left to ordinary planting.
+
+A replacement is a planted seedling like any other. It costs the same, gets its own `watering_years`, and
+counts among its species' young trees and heirs at once. If it becomes a loss, it's replaced in its turn.
+Every command counts it as planted, and `sheet` lists it as `plant`.
+
 ## A sheet for the field
 `sheet FOLDER PLAN --year N` lists one year's jobs under any plan. The year is from 1 to 100, and 1 by
 default. These are some of the rows for `wall-heirs` in year 4:
@@ -146,12 +168,14 @@ seedlings die, which trees fall and where the wall crumbles will differ in the r
 before a later year's work, and take year 1 of a sheet that's made from the new survey. That sheet starts
 with no wall, and takes every tree as surveyed, not planted. So cross off the sections that already stand,
 and allow for earlier plantings that are still under 2 m, which it neither waters nor counts as heirs.
+Nor does it know of any that died, so it lists no replacements.
 
 ## What a year does
-Volunteers build or mend the wall, then water, then plant, while the workdays last. Taller crowns shade
-shorter ones. Seedlings under 2 m die of grazing, drought and shade, and larger trees of shade, wind and
-age. A falling adult crushes young trees and leaves a bright gap. Adults scatter seed. Grazing, drought
-and wind are all harsher where the canopy around is open, so the edge moves inward as a forest thins.
+Volunteers build or mend the wall, then water, then replace last year's losses if the plan replants, and
+then plant, while the workdays last. Taller crowns shade shorter ones. Seedlings under 2 m die of
+grazing, drought and shade, and larger trees of shade, wind and age. A falling adult crushes young trees
+and leaves a bright gap. Adults scatter seed. Grazing, drought and wind are all harsher where the canopy
+around is open, so the edge moves inward as a forest thins.
 
 A seedling's yearly chance of being killed by livestock is the grazing on its square, after any wall,
 times (0.6 + 0.4 × exposure), times (0.5 + palatability / 200). Exposure runs from 0 under closed canopy
@@ -196,19 +220,24 @@ at the figures that are handed over to be printed or drawn.
 - Planting to a target leaves no species that it plants with more heirs than its target, and puts no
   seedling where the daylight on the ground is below its `light_need`. Working out that daylight is only
   tested, and so is that planting goes on toward the target, and all that `needs` says.
+- Those rules, and the ones for the ground, cover replacements too. Each replacement also has the species
+  and the square of a planted seedling that died under 2 m the year before. No other seedling is planted in
+  that square that year, and no living planted tree or tree of 2 m is in it. Only a plan that replants
+  replaces anything, and outside its planting years it plants nothing else. It's only tested that every loss
+  that should be replaced is, in reading order, and that one in under a quarter of the daylight isn't.
 - The jobs that are listed for a year's record are the sections that went up, the seedlings that were
   planted and the trees that were watered: each at its own square, and just as many as were paid for. The
   gates are all listed if there's walling, and otherwise none is. Picking the year's record, the jobs'
   order, and naming a side by the compass are only tested.
-- It's only tested that a plan with no target fares as it did before there were targets, by checksums of
-  the example's books and maps.
+- It's only tested that a plan that doesn't replant fares as it did before any could, and if it has no
+  target, as it did before there were targets. That's by checksums of the example's books and maps.
 
 **The comparison**
 - Every plan is compared, over the same numbered runs. A run's seedlings and workdays are the sums of
   its hundred yearly records, and its successors and replaced trees are counted as defined above.
 - No plan is ranked below one that replaces fewer old trees, or as many for more workdays.
-- A surveyed species is on a plan's list of losses exactly when some run left it no successor, with the
-  number of such runs. So is one that the plan is to plant, though finding those is only tested.
+- A surveyed species is on a plan's list of lost species exactly when some run left it no successor, with
+  the number of such runs. So is one that the plan is to plant, though finding those is only tested.
 - The run that the report grows for a plan's maps is a middle one: no more than half of the plan's runs
   did worse, and no more than half did better.
 

@@ -117,3 +117,12 @@ check_ledger large wide-wall
 check_work large wide-wall
 check_sheet large wide-wall 60
 test "$("$PROGRAM" needs large wall-heirs | wc -l)" -eq 501
+
+# With replanting, the large forest's books still add up, and planting goes on after its last year.
+sed 's/"heirs_per_old_tree": 3/&, "to_year": 5, "replant": true/' "$example/parish.json" |
+  sed 's/"wall-heirs", "wall": {},/"tend",/' > large/parish.json
+check_ledger large tend
+check_work large tend
+check_sheet large tend 6
+grep -q '^plant,' sheet
+test "$("$PROGRAM" needs large tend | wc -l)" -eq 26
