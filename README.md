@@ -186,65 +186,75 @@ plans, and not as a forecast.
 
 ## What's proved, and what's tested
 The proofs hold for any map, offer and plan once they've been read, in any run that finishes. They stop
-at the figures that are handed over to be printed or drawn.
+at the figures that are handed over to be printed or drawn. Each year has a **record** of its work and its
+tree counts, from which `ledger`, `work` and `sheet` are printed.
 
 **The ground**
-- Seedlings are planted only on forest or pasture, so never on a path, a grave or a gathering place, and
-  never in a square that shares a side with an entrance, or on either side of a gate in the plan's wall.
-  Wild ones come up only on forest or pasture too.
-- No section of a wall touches an entrance, runs between two squares of public ground (path, gathering
-  place, grave or church), or closes one off at the edge of the map. So a way that's drawn on public
-  ground stays open. It's only tested that each entrance has such a way from outside, that its paths
-  get a gate where they end at the wall, that nothing is shut in, and that the wall goes all the way round.
-  Finding its openings, naming the wide ones, and the shelter that they cost are only tested too.
+- Seedlings are planted only on forest or pasture, so never on a path, a grave or a gathering place. Wild
+  ones come up only on forest or pasture too.
+- Nothing is planted in a square that shares a side with an entrance, or on either side of a gate in the
+  plan's wall.
+- No section of a wall runs along a side of an entrance, runs between two squares of public ground (path,
+  gathering place, grave or church), or closes one off at the edge of the map. So a way that's drawn on
+  public ground stays open.
+
+Only tested: where the wall runs, and so how long it is; that it goes all the way round and shuts nothing
+in; that each entrance has a way from outside, and its paths get a gate where they end at the wall; and
+finding the wide openings, naming them, and the shelter that they cost.
 
 **The trees**
 - A year's work leaves every living tree as it was, and adds just the seedlings in that year's record.
   Only nature then changes them.
-- Each species' account for a year starts at the number of its living trees, and after adding those
-  seeded and planted and taking away the deaths, ends at the number then living. The first year starts
-  from the survey, and each later one from what the last left. The cause of each death is only tested.
+- For each species, the living trees at the start of a year, plus those seeded and planted, less those that
+  died, are the living trees at its end. The first year starts from the survey, and each later one from
+  what the last left.
 - Of two seedlings in the same surroundings, the one that livestock like more is at more risk from them.
   That's for palatabilities at least a millionth apart, a grazing of one in a million or more, and an
-  exposure from 0 to 1. The size of the risk, working out a square's grazing and exposure, and that
-  seedlings die at that rate are only tested.
+  exposure from 0 to 1.
+
+Only tested: growth, seed fall, and which trees die and of what; working out the daylight, grazing and
+exposure on a square; the size of the risk from livestock; and what a wall or water does for a tree.
 
 **The work**
-- A year's planting uses no more seedlings of a species than were offered for that year, and its
-  walling, watering and planting together cost no more workdays than were offered. Each year comes once,
-  no year has two offers, and no two species share a name.
+- A year's planting uses no more seedlings of a species than were offered for that year. Its walling,
+  watering and planting together cost no more workdays than were offered.
+- No offer is spent twice: each year comes once, no year has two offers, and no two species share a name.
 - The work that's done is the work that's paid for. The wall starts unbuilt, and gains exactly the
   sections in each year's record. The trees that count as watered are exactly those in the record, and
-  each is a different planted seedling under 2 m. What a wall or water does for a tree is only tested,
-  and so is that volunteers do all the work that they can, in the order and the years that they should.
-- Planting to a target leaves no species that it plants with more heirs than its target, and puts no
-  seedling where the daylight on the ground is below its `light_need`. Working out that daylight is only
-  tested, and so is that planting goes on toward the target, and all that `needs` says.
-- Those rules, and the ones for the ground, cover replacements too. Each replacement also has the species
-  and the square of a planted seedling that died under 2 m the year before. No other seedling is planted in
-  that square that year, and no living planted tree or tree of 2 m is in it. Only a plan that replants
-  replaces anything, and outside its planting years it plants nothing else. It's only tested that every loss
-  that should be replaced is, in reading order, and that one in under a quarter of the daylight isn't.
-- The jobs that are listed for a year's record are the sections that went up, the seedlings that were
-  planted and the trees that were watered: each at its own square, and just as many as were paid for. The
-  gates are all listed if there's walling, and otherwise none is. Picking the year's record, the jobs'
-  order, and naming a side by the compass are only tested.
-- It's only tested that a plan that doesn't replant fares as it did before any could, and if it has no
-  target, as it did before there were targets. That's by checksums of the example's books and maps.
+  each is a different planted seedling under 2 m.
+- Planting to a target never takes a species past it, and puts no seedling where the daylight on the ground
+  is below its `light_need`.
+- A replacement keeps every rule here for planting. It has the species and the square of a planted seedling
+  that died under 2 m the year before. No other seedling is planted in that square that year, and the
+  square has no living planted tree, and no tree of 2 m or more.
+- Only a plan that replants replaces anything. Before a planting's `from_year` and after its `to_year`,
+  nothing but replacements is planted.
+- The jobs for a year's sheet are just the walling, planting and watering in its record, each at its own
+  square. The gates are all listed if there's walling, and otherwise none is.
+
+These rules limit the work, and a program that did no work would keep them all. So these are only tested:
+- that volunteers do all the work that they can, in the right order. That includes planting on toward a
+  target, and replacing every loss that should be replaced
+- that planting keeps to the plan's `zone` and `species`, walling to its `from_year`, and watering to its
+  `watering_years`
+- which square and species each new seedling gets, that its square is vacant, and that no seedling, new or
+  a replacement, goes in under a quarter of the daylight
+- all that `needs` says, and that a sheet has the right year, order and compass sides
+- that a plan that doesn't replant fares as it did before any could, and if it has no target, as it did
+  before there were targets. That's by checksums of the example's books and maps
 
 **The comparison**
 - Every plan is compared, over the same numbered runs. A run's seedlings and workdays are the sums of
   its hundred yearly records, and its successors and replaced trees are counted as defined above.
 - No plan is ranked below one that replaces fewer old trees, or as many for more workdays.
-- A surveyed species is on a plan's list of lost species exactly when some run left it no successor, with
-  the number of such runs. So is one that the plan is to plant, though finding those is only tested.
+- A surveyed species is named as having no successors exactly when some run left it none, with the number
+  of such runs. So is an unsurveyed one that the plan is to plant, though finding those is only tested.
 - The run that the report grows for a plan's maps is a middle one: no more than half of the plan's runs
   did worse, and no more than half did better.
 
-**Also only tested:** reading the files, and looking up a square's ground on the map; which of the allowed
-squares and species are planted; growth, shade, deaths and seed fall; the canopy's area; the averages;
-passing each year on to the books and maps; and all that's printed or drawn, including that the
-comparison's totals agree with the printed books.
+**Also only tested:** reading the files, including which surveyed trees count as old; looking up a square's
+ground on the map; the canopy's area; the averages; passing each year on to the books and maps; and all
+that's printed or drawn, including that the comparison's totals agree with the printed books.
 
 **Checked as it runs:** indexes and arithmetic that the compiler couldn't prove safe. It isn't proved
 that the program never stops on one, though tests try damaged files and the most extreme figures.
