@@ -1,12 +1,7 @@
 # Notes
 
 ## Open questions about the spec
-- Should a loss wait for a later year when there's no seedling or workday for it? The ticket on replanting
-  has each loss replaced "the next year", but rules 5 and 6 keep planting within the offer. For now, such a
-  loss is passed over and forgotten, like any other that's passed over.
-- May a replacement break rule 12? That ticket doesn't pass over a loss whose species has since reached its
-  target, or whose square has a quarter of the daylight but less than the species needs. It doesn't lift the
-  rule either, so for now a plan with a target passes over both.
+None.
 
 ## Rules that must always hold
 1. Nothing is planted on a path, a grave or a gathering place.
