@@ -697,3 +697,55 @@ test "a file whose replant isn't true or false is refused" with scenarios {
     expect outcome.exit_code == 1 and outcome.stdout == "" and outcome.stderr.contains("replant")
   })
 }
+
+// Replaces the sample with this map and one old tree. The plan "wall" can be built in a year.
+fn write_walled(map: Str, setback_m: Int = 0) {
+  write_file("p/site.txt", map)
+  write_file("p/trees.csv", "species,east_m,south_m,height_m,age\nweira,7,2,15,100\n")
+  write_quiet_parish(
+    `{"from_year": 1, "to_year": 100, "workdays": 1000}`,
+    `{"name": "wall", "wall": {"setback_m": SETBACK}}`.replace("SETBACK", "{setback_m}"),
+  )
+}
+
+// The line, column and side of each of the first year's jobs of this kind.
+fn places_of(job: Str) -> List<Text> {
+  printed_rows("sheet p wall").filter(row => row[0] == job).map(row => "{row[1]} {row[2]} {row[5]}")
+}
+
+const joined_roads = """
+  .........=....
+  .=========....
+  .=.......=....
+  .=....fff=fff.
+  .=....fffEfff.
+  .=....ffCCCff.
+  ===E==ffCCCff.
+  ======fffffff.
+  ..............
+  """
+
+test "an entrance's road doesn't end at a blank wall because it joins another's" with scenarios {
+  with_sample(() => {
+    write_walled(joined_roads)
+    expect places_of("gate") == ["4 10 north", "7 7 west"]
+    expect places_of("wall").size == 22
+  })
+}
+
+const example_site: [u8] = embed "../example/site.txt"
+
+test "an entrance that stands back keeps its gate when its road joins another's" with scenarios {
+  with_sample(() => {
+    var lines = example_site.utf8_lossy().lines().map(line => Text(line))
+    lines[27] = "======E" + lines[27][7..]
+    if each(false, true) {
+      for edit line in lines[20..27] { line = "=" + line[1..] }
+    }
+
+    write_walled(lines.join("\n"))
+    expect places_of("gate") == ["20 10 west", "26 12 west", "32 23 south"]
+    write_walled(lines.join("\n"), 15)
+    expect places_of("gate") == ["20 7 west", "28 10 west", "34 23 south"]
+  })
+}
