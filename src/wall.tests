@@ -166,6 +166,31 @@ test "an entrance's path isn't walled off because the road outside leads to anot
   expect gates_on(map).has(((3, 3), (4, 3)))
 }
 
+// A forest whose west side is at column 20, with a few entrances in or before it. Each has a
+// straight road from the west, and may have a path on, which may end at a church.
+fn separate_roads(edit rng: Rng) -> List<Text> {
+  List.filled_by(11, row => {
+    land = ".".repeat(20) + "ffffff."
+    if row % 2 == 0 or rng.chance(0.4) { return land }
+    behind = 1 + rng.below(23)
+    way = "=".repeat(behind) + "E" + "=".repeat(rng.below(24 - behind)) + "C".repeat(rng.below(2))
+    way + land[way.size..]
+  })
+}
+
+test "a lane that joins the roads behind the entrances, clear of the wall, changes no gate" {
+  var rng = random.new(1)
+  for _ in 0..1000 {
+    rows = separate_roads(edit rng)
+    setback_m = 5 * rng.below(11)
+    first_entrance = rows.filter_map(row => row.find('E')).min() else continue
+    lane = rng.below(min(first_entrance, 19 - setback_m / 5))
+    joined = rows.map(row => "{row[..lane]}={row[lane + 1..]}")
+    expect Line.around(site_of(joined.join("\n")), setback_m).gates
+      == Line.around(site_of(rows.join("\n")), setback_m).gates
+  }
+}
+
 test "a church isn't shut in because no entrance leads to its patch" {
   expect gates_on("=Ef..fff\n..f..fCf\n.....fff").has(((4, 0), (5, 0)))
 }
