@@ -24,6 +24,8 @@ None.
 13. A sheet lists exactly the walling, planting and watering that the year's books pay for.
 14. A plan that has no target and doesn't replant fares exactly as it did before there were targets.
 15. A replacement is of the species that died, in the square where it died, and no loss gets two.
+16. However the roads are joined, each entrance has a way in that's its own by README.md's rule. Going back
+    out, and in by another entrance's gate, isn't a way in.
 
 ## Other rules that a user would notice
 - New planting goes to the brightest, most sheltered squares first, one seedling to a square. It skips a
@@ -41,9 +43,10 @@ None.
   Gates cost nothing. A forest that's in separate patches gets a wall around each.
 - A wall blocks an entrance if the entrance doesn't lead inside it, or if it cuts a way that's drawn on
   public ground.
-- Each path from an entrance gets a gate into each patch whose wall it comes up to, at the nearest place,
-  unless it already leads in. If none of its paths meets a wall, an entrance that stands back gets a gate
-  in the nearest section.
+- Each of an entrance's own paths gets a gate into each patch whose wall it comes up to, at the nearest
+  place, unless it already leads in there. A road that no entrance can walk to without going inside the
+  wall serves every entrance whose paths reach it.
+- Two entrances share a gate if the section that's nearest to one is where the other goes in.
 - A map isn't refused for having a patch that no entrance leads into. A patch that would have no gate gets
   one, on a path if one meets it, and as near an entrance as it can be. Otherwise a path that ends at the
   forest's edge with no entrance gets no gate.

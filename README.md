@@ -49,6 +49,13 @@ to leave a gate. Draw an inner gate or a church door as path. Draw the way on to
 leaves the forest: a wall has gates for entrances and their paths, for public ground that crosses it, and
 otherwise only so that no patch of forest is shut in.
 
+**Each entrance has its own way in,** however the roads are joined. A square of road outside the wall, or of
+other public ground there, belongs to the entrance with the shortest walk to it along those roads, or in a
+tie, to the first in reading order. An entrance's walk is counted from its nearest step outside the wall, so
+one that's inside starts at its nearest gate. Its paths end where another's stretch begins, and get a gate
+where they come up to the wall. If they never do, an entrance that stands back gets a gate in the section
+that's nearest to it.
+
 Each gate is 5 m wide, and an **opening** is an unbroken stretch of them around one patch, corners
 included. One of up to 20 m lets in no more livestock than a single gate. Each further 5 m counts against
 that patch's shelter as a section of wall that's always missing, though nobody builds or pays for it, and
@@ -199,8 +206,8 @@ tree counts, from which `ledger`, `work` and `sheet` are printed.
   public ground stays open.
 
 Only tested: where the wall runs, and so how long it is; that it goes all the way round and shuts nothing
-in; that each entrance has a way from outside, and its paths get a gate where they end at the wall; and
-finding the wide openings, naming them, and the shelter that they cost.
+in; that each entrance has a way from outside, which stretch of road is whose, and that each gets its own
+way in; and finding the wide openings, naming them, and the shelter that they cost.
 
 **The trees**
 - A year's work leaves every living tree as it was, and adds just the seedlings in that year's record.

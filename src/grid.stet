@@ -85,6 +85,27 @@ pub fn Grid.reached_from(
   reached
 }
 
+// For each passable square, the position of the walker who has the shortest walk to it, or the
+// first in a tie. Each walker may set out from any of the squares in their own list.
+pub fn Grid.nearest_walkers(
+  self,
+  starts: [List<Square>],
+  is_passable: fn(Square) -> Bool,
+) -> Grid<Size?> {
+  var nearest: Grid<Size?> = @map_squares(_ => none), waiting = Deque<(Square, Size)>()
+  for walker, squares in starts {
+    for square in squares { waiting.push_back((square, walker)) }
+  }
+
+  while waiting.pop_front() is some((square, walker)) {
+    if not @has(square) or nearest.at(square) is not none or not is_passable(square) { continue }
+    nearest.at(square) = walker
+    for next in square.neighbours() { waiting.push_back((next, walker)) }
+  }
+
+  nearest
+}
+
 // Numbers the patches that the marked squares form, joined side to side, from 0 in reading order.
 pub fn number_patches(is_marked: Grid<Bool>) -> Grid<Size?> {
   var patches: Grid<Size?> = is_marked.map_squares(_ => none), count: Size = 0

@@ -86,9 +86,13 @@ type Ring = List<Side>
 fn ways_in(site: Site, encloses: Grid<Bool>, rings: [Ring]) -> Set<Side> {
   entrances = site.map.squares().filter(square => site.map.at(square) is :entrance)
   walled = rings.flat_map(ring => ring.filter(side => not needs_gate(site, side)))
+  owners = road_owners(site, encloses, entrances)
   var opened = Set<Side>()
-  for entrance in entrances {
-    by_path = ways_in_by_path(site, entrance, rings)
+  for at, entrance in entrances {
+    by_path = ways_in_by_path(site, entrance, rings, square => {
+      is_path(site, square) and (owners.at(square) is none or owners.at(square) == at)
+    })
+
     opened.extend(by_path)
     if by_path.is_empty() and not encloses.at(entrance) {
       if walled.min_by(side => entrance.metres_to(side.outside)) is some(side) { opened.add(side) }
@@ -108,16 +112,46 @@ fn ways_in(site: Site, encloses: Grid<Bool>, rings: [Ring]) -> Set<Side> {
   opened
 }
 
+// Shares out the roads outside the wall. Each square goes to the entrance that has the shortest
+// walk to it, and to none if it can only be reached through the inside.
+fn road_owners(site: Site, encloses: Grid<Bool>, entrances: [Square]) -> Grid<Size?> {
+  starts = entrances.map(entrance => first_steps_outside(site, encloses, entrance))
+  site.map.nearest_walkers(starts, square => is_path(site, square) and not encloses.at(square))
+}
+
+// Where the entrance's paths are first outside the wall, which may be beyond the map. Walks are
+// measured from here, or an entrance that's far inside could lose its own gate to another.
+fn first_steps_outside(site: Site, encloses: Grid<Bool>, entrance: Square) -> List<Square> {
+  var seen = Set<Square>(), front: List<Square> = [entrance]
+  while not front.is_empty() {
+    for square in replace(edit front, []) {
+      for next in square.neighbours() {
+        if (is_path(site, next) or not site.map.has(next)) and seen.add(next) { front.push(next) }
+      }
+    }
+
+    outside = front.filter(square => not (encloses.has(square) and encloses.at(square)))
+    if not outside.is_empty() { return outside }
+  }
+
+  panic("every entrance has a path to the edge of the map")
+}
+
 // For each path from the entrance and each ring that it comes up to, the side where it goes in: one
 // that needs a gate anyway, or else the nearest. The paths are taken one by one, or a gate on the
 // road outside would do for the path that leads on. Another entrance's way in doesn't count.
-fn ways_in_by_path(site: Site, entrance: Square, rings: [Ring]) -> List<Side> {
+fn ways_in_by_path(
+  site: Site,
+  entrance: Square,
+  rings: [Ring],
+  is_own_path: fn(Square) -> Bool,
+) -> List<Side> {
   var ways = List<Side>()
   for start in entrance.neighbours() {
-    reached = site.map.reached_from([start], square => is_path(site, square))
+    reached = site.map.reached_from([start], is_own_path)
     for ring in rings {
       met = ring.filter(side => {
-        is_on_path = is_path(site, side.outside) and reached.at(side.outside)
+        is_on_path = is_own_path(side.outside) and reached.at(side.outside)
         side.outside == entrance
           or (is_on_path and (side.inside == entrance or site.map.at(side.inside) is not :entrance))
       })

@@ -166,6 +166,11 @@ test "an entrance's path isn't walled off because the road outside leads to anot
   expect gates_on(map).has(((3, 3), (4, 3)))
 }
 
+test "an entrance's gate stays its own when another is nearer to it by way of the church" {
+  expect gates_on("........fff.\n=E=======CE=\n........fff.")
+    == [((7, 1), (8, 1)), ((11, 1), (10, 1))]
+}
+
 // A forest whose west side is at column 20, with a few entrances in or before it. Each has a
 // straight road from the west, and may have a path on, which may end at a church.
 fn separate_roads(edit rng: Rng) -> List<Text> {
@@ -212,13 +217,63 @@ fn patch_of(site: Site, line: Line, inside: Square) -> Set<Square> {
   walk_from(site, inside, line.sections + line.gates, "f.x=EG+C")
 }
 
-test "on any map, each path from an entrance leads into every patch whose wall it comes up to" {
+// How many steps it takes to each square, from the nearest of `starts`.
+fn steps_from(starts: [Square], may_step_on: fn(Square) -> Bool) -> Map<Square, Int> {
+  var steps = Map.of(starts, start => (start, 0))
+  loop {
+    before = steps.size
+    for here in steps.keys() {
+      for next in here.neighbours() {
+        if may_step_on(next) and not steps.has(next) { steps[next] = steps[here] + 1 }
+      }
+    }
+
+    if steps.size == before { return steps }
+  }
+}
+
+// A slow model of README.md's rule: the entrance that each square of road outside the wall is for.
+fn owners_of(land: Site, line: Line) -> Map<Square, Square> {
+  ways = [Ground.path, :gathering, :grave, :church].flat_map(ground => squares_of(land, ground))
+  roads = ways.filter(square => not line.encloses.at(square))
+  var owners = Map<Square, Square>(), shortest = Map<Square, Int>()
+  for entrance in squares_of(land, :entrance) {
+    out = steps_from([entrance], square => {
+      ways.has(square)
+        or (not land.map.has(square) and square.neighbours().any(n => land.map.has(n)))
+    })
+
+    outside = out.keys().filter(square => roads.has(square) or not land.map.has(square))
+    first = outside.map(square => out[square]).min()
+    starts = roads.filter(square => out.get(square) == first)
+    for square, steps in steps_from(starts, square => roads.has(square)) {
+      if shortest.get(square) is some(best) and best <= steps { continue }
+      shortest[square] = steps
+      owners[square] = entrance
+    }
+  }
+
+  owners
+}
+
+// Each of the entrance's paths, as far as another entrance or its stretch of road.
+fn own_paths(land: Site, line: Line, entrance: Square) -> List<Set<Square>> {
+  owners = owners_of(land, line)
+  own = land.map.squares().filter(square => {
+    land.ground(square) is some(:path | :gathering | :grave | :church)
+      and (owners.get(square) else entrance) == entrance
+  })
+
+  entrance.neighbours()
+    .filter(start => own.has(start))
+    .map(start => Set.of(steps_from([start], square => own.has(square)).keys()))
+}
+
+test "on any map, an entrance's own paths lead into every patch whose wall they come up to" {
   var meetings = 0
   each_random_line((land, line) => {
     for entrance in squares_of(land, :entrance) {
-      for start in entrance.neighbours() {
-        if land.ground(start) is not some(:path | :gathering | :grave | :church) { continue }
-        path = walk_from(land, start, [], "=G+C")
+      for path in own_paths(land, line, entrance) {
         for side in line.sections.filter(side => path.has(side.outside)) {
           patch = patch_of(land, line, side.inside)
           expect patch.has(entrance) or line.gates.any(gate => {
@@ -232,6 +287,29 @@ test "on any map, each path from an entrance leads into every patch whose wall i
   })
 
   expect meetings > 1000
+}
+
+test "on any map, an entrance that stands back has a gate on its own path, or else nearest to it" {
+  var without_path = 0
+  each_random_line((land, line) => {
+    for entrance in squares_of(land, :entrance).filter(square => not line.encloses.at(square)) {
+      paths = own_paths(land, line, entrance)
+      has_own_gate = line.gates.any(gate => {
+        gate.outside == entrance
+          or (paths.any(path => path.has(gate.outside)) and land.ground(gate.inside) != :entrance)
+      })
+
+      if has_own_gate { continue }
+      without_path += 1
+      expect line.gates.any(gate => {
+        line.sections.all(
+          side => entrance.metres_to(gate.outside) <= entrance.metres_to(side.outside)
+        )
+      })
+    }
+  })
+
+  expect without_path > 100
 }
 
 test "on any map, the wall shuts nothing in" {
