@@ -749,3 +749,40 @@ test "an entrance that stands back keeps its gate when its road joins another's"
     expect places_of("gate") == ["20 7 west", "28 10 west", "34 23 south"]
   })
 }
+
+const two_groves = """
+  .fffff....................fffff.
+  .fffff....................fffff.
+  .ffC========================+ff.
+  .ff=ff....GGGGGGGGGGGG....fffff.
+  .ffEff....................fffff.
+  ...=............................
+  """
+
+test "two groves with a straight path between them each have their own wall" with scenarios {
+  with_sample(() => {
+    write_walled(two_groves)
+    expect places_of("gate") == ["3 6 east", "3 27 west", "5 4 south"]
+    expect 5 * places_of("wall").size == 185
+    expect not run_command("compare p --runs 1").stdout.contains("Openings")
+  })
+}
+
+const parted_forest = """
+  ....=.....
+  .fffEffff.
+  .fff=ffff.
+  .fff=f=ff.
+  .fffCC=ff.
+  .fff=ff=f.
+  .fff=ffff.
+  ....=.....
+  """
+
+test "a forest that's only parted by a road has one wall" with scenarios {
+  with_sample(() => {
+    write_walled(parted_forest)
+    expect places_of("gate") == ["2 5 north", "7 5 south"]
+    expect places_of("wall").size == 26
+  })
+}
