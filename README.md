@@ -49,6 +49,14 @@ to leave a gate. Draw an inner gate or a church door as path. Draw the way on to
 leaves the forest: a wall has gates for entrances and their paths, for public ground that crosses it, and
 otherwise only so that no patch of forest is shut in.
 
+**One wall, or a wall for each grove?** A wall takes in any straight strip of public ground, along a line or
+a column, that has forest at both ends, as a road or a gathering place that parts a forest has. But it leaves
+out a strip that's a path across open country: one that's more than three times as long as the public ground
+is wide, at some point with no forest on either side. Each grove then has its own wall, with a gate where the
+path meets it. The limit is that this goes by shape alone. A path that's 5 m wide and 15 m from forest to
+forest still joins two groves in one wall. So does a gathering place that's 35 m wide and 100 m from forest
+to forest, while one that's 30 m wide gives them a wall each.
+
 **Each entrance has its own way in,** however the roads are joined. A square of road outside the wall, or of
 other public ground there, belongs to the entrance with the shortest walk to it along those roads, or in a
 tie, to the first in reading order. An entrance's walk is counted from its nearest step outside the wall, so

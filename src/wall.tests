@@ -65,7 +65,7 @@ test "a wall takes in none of a path across open country, whatever lies beside i
   for _ in 0..300 {
     // The groves are columns 1 to 4, and the four from `east`. The path may go on into them.
     (width, reach, country) = (1 + rng.below(3), rng.below(4), [".", "x"][rng.below(2)])
-    east = 5 + 2 * width + 1 + rng.below(20)
+    east = 5 + 3 * width + 1 + rng.below(20)
     top = 2 + rng.below(5 - width)
 
     // Gathering ground lies beside the path for part of its way, and a road may cross it.
@@ -90,9 +90,9 @@ fn in_groves(east: Int, column: Int, row: Int) -> Bool {
 }
 
 test "a wall takes in a road or a clearing that only parts a forest" {
-  (depth, width) = (each(1, 2, 5, 12), each(1, 2, 5, 12))
+  (depth, width) = (each(1, 2, 5, 12), each(1, 2, 5, 12, 15))
   (parting, beyond) = (each("=", "G"), each(".", "x", "="))
-  if width > 2 * depth { return }
+  if width > 3 * depth { return }
   check_enclosed(
     width + 8,
     depth + 2,
@@ -106,6 +106,17 @@ test "a wall takes in a road or a clearing that only parts a forest" {
     },
     (column, row) => 1 <= row <= depth and 1 <= column <= width + 6,
   )
+}
+
+test "a strip joins two groves only if it's at most three times as long as it's wide" {
+  width = each(1, 2, 3)
+  for (length, sections) in [(3 * width, 8 * width + 4), (3 * width + 1, 4 * width + 4)] {
+    rows = "f{"=".repeat(length)}f\n".repeat(width)
+    pasture = ".".repeat(length + 2) + "\n"
+    line = Line.around(site_of(pasture + rows + pasture), 0)
+    expect line.encloses.at(Square { column: 1, row: 1 }) == (length == 3 * width)
+    expect line.sections.size + line.gates.size == sections
+  }
 }
 
 // Walks in from beyond the map without crossing a section, by any route that keeps to the paths.
