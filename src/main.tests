@@ -786,3 +786,24 @@ test "a forest that's only parted by a road has one wall" with scenarios {
     expect places_of("wall").size == 26
   })
 }
+
+const ditto_trees = """
+  species,east_m,south_m,height_m,age,notes
+  weira,32,17,15,100,
+  weira,37,17,14,90,
+  weira,42,17,16,120,hollow
+  weira,12,17,15,100,"
+  weira,17,17,13,80,"
+  weira,22,17,12,70,
+  """
+
+test "ditto marks are refused, and don't drop trees from the survey" with scenarios {
+  with_sample(() => {
+    write_file("p/trees.csv", ditto_trees)
+    expect run_command("compare p --runs 2") == CommandResult {
+      exit_code: 1,
+      stderr: "church-forest: trees.csv: line 5: a cell holds both a line break and a comma, "
+        + "so it may have swallowed other rows. A stray quotation mark may be the cause\n",
+    }
+  })
+}

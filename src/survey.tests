@@ -71,3 +71,9 @@ test "every row becomes one tree, on any ground and however many share its squar
     expect trees[at].origin == if height >= 8 { :surveyed_old } else { :surveyed_young }
   }
 }
+
+test "a cell may hold a comma or a line break" {
+  text = "species,east_m,south_m,height_m,notes\n"
+    + "weira,1,1,15,\"hollow, and leaning\"\nweira,1,1,12,\"by the wall\nmeasured twice\"\n"
+  expect read(text, site.read("f"), two_species()).size == 2
+}
