@@ -26,6 +26,7 @@ None.
 15. A replacement is of the species that died, in the square where it died, and no loss gets two.
 16. However the roads are joined, each entrance has a way in that's its own by README.md's rule. Going back
     out, and in by another entrance's gate, isn't a way in.
+17. No row of the survey is swallowed by another row's cell.
 
 ## Other rules that a user would notice
 - New planting goes to the brightest, most sheltered squares first, one seedling to a square. It skips a

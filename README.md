@@ -89,6 +89,10 @@ corner, `height_m`, and `age` if it's known. A missing age is estimated from the
 | `light_need` | the percentage of daylight below which it starts to die of shade |
 | `drought_tolerance`, `palatability` | from 0 to 100: how well it bears drought, and how much livestock like it. Livestock kill half as many seedlings at a palatability of 0 as at 100, since they trample what they don't eat |
 
+In either CSV file, a cell may hold a line break or a comma, but one with both is refused, with the line
+where its row begins. That's what stray quotation marks make: two ditto marks (`"`) would turn all the rows
+between them into one cell.
+
 **parish.json** has the rest:
 
 | Field | Meaning |
@@ -267,9 +271,10 @@ These rules limit the work, and a program that did no work would keep them all. 
 - The run that the report grows for a plan's maps is a middle one: no more than half of the plan's runs
   did worse, and no more than half did better.
 
-**Also only tested:** reading the files, including which surveyed trees count as old; looking up a square's
-ground on the map; the canopy's area; the averages; passing each year on to the books and maps; and all
-that's printed or drawn, including that the comparison's totals agree with the printed books.
+**Also only tested:** reading the files, including what's refused, that no row is swallowed by another, and
+which surveyed trees count as old; looking up a square's ground on the map; the canopy's area; the averages;
+passing each year on to the books and maps; and all that's printed or drawn, including that the
+comparison's totals agree with the printed books.
 
 **Checked as it runs:** indexes and arithmetic that the compiler couldn't prove safe. It isn't proved
 that the program never stops on one, though tests try damaged files and the most extreme figures.

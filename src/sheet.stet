@@ -10,9 +10,15 @@ pub fn each_record<T: csv.Csv + Owned>(
 ) fails Mistake {
   options = csv.RecordOptions { allow_missing: optional_columns, trim_cells: true }
   {
+    // This checks each row first, since `reader` may only say that its length is wrong.
+    var ahead = csv.reader(text, ',')
+    check_next_row(edit ahead)
     var reader = csv.named_reader(text, ',')
     reader.rename_columns(name => name.trim().lower_ascii())
-    while reader.next() {
+    loop {
+      check_next_row(edit ahead)
+      if not reader.next() { break }
+
       // Spreadsheets save a row that has been cleared as a line of commas.
       if reader.row.all(cell => cell.is_blank()) { continue }
       handle(reader.line, reader.decode<T>(options))
@@ -23,5 +29,17 @@ pub fn each_record<T: csv.Csv + Owned>(
       csv.RecordError(error) => Mistake.on_line(error.line, "{error.column}: {error.message}")
       Mistake(mistake) => mistake
     }
+  }
+}
+
+// Two ditto marks make one cell of all the rows between them.
+fn check_next_row(edit reader: csv.Reader) {
+  if not reader.next() { return }
+  if reader.row.any(cell => cell.has(',') and (cell.has('\n') or cell.has('\r'))) {
+    fail Mistake.on_line(
+      reader.line,
+      "a cell holds both a line break and a comma, so it may have swallowed other rows. "
+        + "A stray quotation mark may be the cause",
+    )
   }
 }

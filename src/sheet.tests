@@ -31,3 +31,19 @@ test "wherever quotation marks stray, a sheet is refused or has every row that w
 
   expect accepted > 200
 }
+
+test "a cell with a line break and a comma is named by the line where its row begins" {
+  (line, text) = each(
+    (1, "number,\"\n1,\"\n2,"),
+    (2, "number,a,b\n1,,\"\n2,\",\n3,,"),  // The row also has too many cells.
+    (5, "number,a,b\n1,\"two\nlines\",\n\n2,\"two\nlines\",\"one,\ntwo\""),
+    (2, "number,a\n1,\"one,\rtwo\""),
+  )
+
+  _ = numbers_in(text) catch mistake {
+    expect mistake.message.starts_with("line {line}: a cell holds both a line break and a comma")
+    return
+  }
+
+  panic("the sheet was read")
+}

@@ -15,6 +15,8 @@ test "a mistake in the species is explained" {
     == "line 2: palatability: must be from 0 to 100"
   expect mistake_in("a,8,NaN,12,30,300,3,15,12,60,90") != "none"
   expect mistake_in("a,8") != "none"
+  expect mistake_in("\",8,20,12,30,300,3,15,12,60,90\n\",8,20,12,30,300,3,15,12,60,90")
+    .starts_with("line 2: a cell holds both a line break and a comma")
 }
 
 test "a seedling in full light grows at the forester's rate" {
