@@ -807,3 +807,23 @@ test "ditto marks are refused, and don't drop trees from the survey" with scenar
     }
   })
 }
+
+const stepped_path = """
+  .ffff.....fffff.
+  =E====....fffff.
+  .ffff.====ffCff.
+  ..........ffEff.
+  ............=...
+  """
+
+test "a path with a corner-to-corner step is refused, under any plan" with scenarios {
+  with_sample(() => {
+    write_walled(stepped_path)
+    command = each("compare p --runs 2", "sheet p wall", "ledger p no-action")
+    expect run_command(command) == CommandResult {
+      exit_code: 1,
+      stderr: "church-forest: site.txt: line 2: the path in column 6 meets the next only at a corner. "
+        + "Join the path side to side\n",
+    }
+  })
+}
