@@ -197,6 +197,23 @@ test "on any map, the ways on from an entrance to the church and the graves stay
   expect churches > 500
 }
 
+test "on any map, a path can be followed past a corner, unless forest is on both sides" {
+  var corners = 0
+  each_random_line((land, line) => {
+    for upper in squares_of(land, :path) {
+      for east in [-1, 1] {
+        lower = upper.moved(east, 1)
+        beside = [upper.moved(east, 0), upper.moved(0, 1)]
+        if land.ground(lower) != :path or beside.all(at => land.ground(at) == :forest) { continue }
+        expect walk_from(land, upper, line.sections, "=EG+C").has(lower)
+        corners += 1
+      }
+    }
+  })
+
+  expect corners > 1000
+}
+
 test "a wall leaves a gate where a path meets the church or a grave" {
   line = Line.around(site_of("..fff\n=={each("C", "+")}ff\n..fff"), 0)
   expect line.gates
