@@ -44,7 +44,7 @@ None.
   Gates cost nothing. A forest that's in separate patches gets a wall around each.
 - A path across the mouth of a bay of pasture is left outside the wall, as one between two groves is.
 - A wall blocks an entrance if the entrance doesn't lead inside it, or if it cuts a way that's drawn on
-  public ground.
+  public ground, side to side.
 - Each of an entrance's own paths gets a gate into each patch whose wall it comes up to, at the nearest
   place, unless it already leads in there. A road that no entrance can walk to without going inside the
   wall serves every entrance whose paths reach it.

@@ -49,6 +49,12 @@ to leave a gate. Draw an inner gate or a church door as path. Draw the way on to
 leaves the forest: a wall has gates for entrances and their paths, for public ground that crosses it, and
 otherwise only so that no patch of forest is shut in.
 
+Gates are found only along squares that are joined side to side. So, under any plan, a map is refused if two
+`=` squares touch at a corner, where neither of the other two squares is public ground (path, entrance,
+gathering place, grave or church) and at least one is pasture or field. The first such step is named, by the
+line and column of its upper `=`. A step between two forest squares is accepted, but no gate is found by
+way of it.
+
 **One wall, or a wall for each grove?** A wall takes in any straight strip of public ground, along a line or
 a column, that has forest at both ends, as a road or a gathering place that parts a forest has. But it leaves
 out a strip that's a path across open country: one that's more than three times as long as the public ground
@@ -215,7 +221,7 @@ tree counts, from which `ledger`, `work` and `sheet` are printed.
   plan's wall.
 - No section of a wall runs along a side of an entrance, runs between two squares of public ground (path,
   gathering place, grave or church), or closes one off at the edge of the map. So a way that's drawn on
-  public ground stays open.
+  public ground, side to side, stays open.
 
 Only tested: where the wall runs, and so how long it is; that it goes all the way round and shuts nothing
 in; that each entrance has a way from outside, which stretch of road is whose, and that each gets its own

@@ -233,8 +233,12 @@ fn check_shelter(sample: Study, edit rng: Rng) {
 
 test "on any map, a square's shelter comes from the wall around it, and no other" (seed: Int) {
   var rng = random.new(seed)
-  rows = List.filled_by(6, _ => List.filled_by(6, _ => "ff....x="[rng.below(8)]).utf8_lossy())
-  sample = Study { ..small_study(), site: samples.site_of(rows.join("\n") + "\n.....f") }
+  land = samples.drawn_site(() => {
+    rows = List.filled_by(6, _ => List.filled_by(6, _ => "ff....x="[rng.below(8)]).utf8_lossy())
+    rows.join("\n") + "\n.....f"
+  })
+
+  sample = Study { ..small_study(), site: land }
   check_shelter(sample, edit rng)
   check_shelter(open_study(seed), edit rng)
 }

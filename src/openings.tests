@@ -1,7 +1,7 @@
 // A slow model of a wall's openings, and maps that have many, for several modules' tests.
 import random
 import ./grid { Square }
-import ./samples { site_of, small_study }
+import ./samples { drawn_site, small_study }
 import ./study { Study }
 import ./wall { Line, Side }
 
@@ -9,8 +9,14 @@ import ./wall { Line, Side }
 pub fn open_study(seed: Int) -> Study {
   var rng = random.new(seed)
   symbols = ["ffGGG=.x", "fffffGGG", "fGGGGGxx", "fff..GGx"][rng.below(4)]
-  rows = List.filled_by(7, _ => List.filled_by(10, _ => symbols[rng.below(8)]).utf8_lossy())
-  Study { ..small_study(), site: site_of(rows.join("\n") + "\nGGGGGGGGGf") }
+  land = drawn_site(() => {
+    rows = List.filled_by(7, _ => List.filled_by(10, _ => symbols[rng.below(8)]).utf8_lossy())
+    rows.join("\n") + "\nGGGGGGGGGf"
+  }) catch _ {
+    panic("the map has forest, and no entrance")
+  }
+
+  Study { ..small_study(), site: land }
 }
 
 // Every unbroken stretch of gates, of any width, found by walking along the line from its start.

@@ -34,6 +34,16 @@ pub fn site_of(map: Str) -> Site {
   site.read(map) catch _ { panic("the sample is valid") }
 }
 
+// Reads a random map, which is drawn again for as long as a path on it steps from corner to corner.
+pub fn drawn_site(draw: fn() -> Text) -> Site {
+  loop {
+    return site.read(draw()) catch mistake {
+      if mistake.message.ends_with("Join the path side to side") { continue }
+      fail mistake
+    }
+  }
+}
+
 // An old weira on every square of forest.
 pub fn closed_forest(site: Site) -> List<Tree> {
   site.map.squares()

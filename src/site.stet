@@ -44,6 +44,7 @@ pub fn read(text: Str) -> Site {
   rows = read_rows(text)
   if not rows.any(row => row.has(:forest)) { fail Mistake { message: "the map has no forest (f)" } }
   map = Grid.filled_by(rows[0].size, rows.size, square => rows[square.row][square.column])
+  check_corners(map)
   check_entrances(map)
   Site { map }
 }
@@ -66,6 +67,27 @@ fn read_rows(text: Str) -> List<List<Ground>> {
   }
 
   rows
+}
+
+// Gates are found only along squares that are joined side to side, so a wall could cut a path that
+// steps from corner to corner. A step with forest on both sides is let pass.
+fn check_corners(map: Grid<Ground>) {
+  for upper in map.squares().filter(square => map.at(square) is :path) {
+    for east in [-1, 1] {
+      lower = upper.moved(east, 1)
+      if not map.has(lower) or map.at(lower) is not :path { continue }
+      beside = [map.at(upper.moved(east, 0)), map.at(upper.moved(0, 1))]
+      if beside.any(ground => ground.is_public) or beside.all(ground => ground is :forest) {
+        continue
+      }
+
+      fail Mistake.on_line(
+        upper.row + 1,
+        "the path in column {upper.column + 1} meets the next only at a corner. "
+          + "Join the path side to side",
+      )
+    }
+  }
 }
 
 // A wall may be set back from the forest, so the map has to show where it must leave a gate for

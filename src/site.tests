@@ -1,4 +1,5 @@
 import random
+import ./samples
 
 const churchyard = """
   ..=...
@@ -39,6 +40,31 @@ test "each entrance needs its own way to the edge of the map" {
   expect read("fffff\n=E=E.\nfffff") fails Mistake { .. }
 }
 
+fn step_at(line: Int, column: Int) -> Text {
+  "line {line}: the path in column {column} meets the next only at a corner. Join the path side to side"
+}
+
+fn mistake_in(map: Str) -> Text {
+  _ = read(map) catch mistake { return mistake.message }
+  "none"
+}
+
+test "a corner-to-corner step is refused only past open ground, with no public ground beside it" {
+  (one, other) = (each(Ground.all).symbol, each(Ground.all).symbol)
+  is_refused = "{one}{other}" is ".." | "xx" | ".x" | "x." | "f." | ".f" | "fx" | "xf"
+  expect mistake_in("={one}f\n{other}=f") == if is_refused { step_at(1, 1) } else { "none" }
+  expect mistake_in("{one}=f\n={other}f") == if is_refused { step_at(1, 2) } else { "none" }
+}
+
+test "only two squares of path make a step, and the first in reading order is named" {
+  expect mistake_in("{each("G", "C", "+", "E")}.f\n.=f") == "none"
+  expect mistake_in("=.f\n.{each("G", "C", "+", "E")}f") == "none"
+  expect mistake_in("f....=.=\n=...=.=.\n.=......") == step_at(1, 6)
+
+  // The step is the reason why this entrance has no path to the edge.
+  expect mistake_in("=...\n.=Ef\n....") == step_at(1, 1)
+}
+
 type Side = Int where 1 <= it <= 6
 
 test "any map is read square for square, and only its soil may be planted" (
@@ -47,9 +73,12 @@ test "any map is read square for square, and only its soil may be planted" (
   rows: Side,
 ) {
   var rng = random.new(seed)
-  var lines = List.filled_by(rows, _ => List.filled_by(columns, _ => "fff..x==G+CE"[rng.below(12)]))
-  lines[0][0] = 'f'
-  site = read(lines.map(line => line.utf8_lossy()).join("\n")) catch mistake {
+  var lines = List<List<u8>>()
+  site = samples.drawn_site(() => {
+    lines = List.filled_by(rows, _ => List.filled_by(columns, _ => "fff..x==G+CE"[rng.below(12)]))
+    lines[0][0] = 'f'
+    lines.map(line => line.utf8_lossy()).join("\n")
+  }) catch mistake {
     expect mistake.message.contains("needs its own path")
     return
   }

@@ -1,4 +1,4 @@
-import ./samples { site_of }
+import ./samples { drawn_site, site_of }
 import ./site { Ground }
 
 const churchyard = """
@@ -144,8 +144,12 @@ fn each_random_line(visit: fn(Site, Line)) {
   var rng = random.new(1)
   for count in 0..6000 {
     symbols = if count < 3000 { "ffff..x====G+CE" } else { "ff....x======CE" }
-    map = List.filled_by(6, _ => List.filled_by(6, _ => symbols[rng.below(15)]).into_text() else "")
-    land = site.read(map.join("\n")) catch _ { continue }
+    land = drawn_site(() => {
+      List.filled_by(6, _ => List.filled_by(6, _ => symbols[rng.below(15)]).utf8_lossy()).join("\n")
+    }) catch _ {
+      continue
+    }
+
     visit(land, Line.around(land, rng.below(15)))
   }
 }
