@@ -827,3 +827,14 @@ test "a path with a corner-to-corner step is refused, under any plan" with scena
     }
   })
 }
+
+test "ages under another heading are refused, and not estimated" with scenarios {
+  with_sample(() => {
+    write_file("p/trees.csv", "species,east_m,south_m,height_m,age_years\nweira,32,17,15,300\n")
+    expect run_command("compare p --runs 2") == CommandResult {
+      exit_code: 1,
+      stderr: "church-forest: trees.csv: the heading \"age_years\" isn't read. "
+        + "Change it to \"age\", or to a name without that word\n",
+    }
+  })
+}
