@@ -77,3 +77,28 @@ test "a cell may hold a comma or a line break" {
     + "weira,1,1,15,\"hollow, and leaning\"\nweira,1,1,12,\"by the wall\nmeasured twice\"\n"
   expect read(text, site.read("f"), two_species()).size == 2
 }
+
+// The age that's read for a 10 m weira, which would be estimated at 46, if every cell under these
+// headings is 200.
+fn age_under(headings: [Str]) -> Int {
+  text = "species,east_m,south_m,height_m,{headings.join(",")}\nweira,1,1,10{",200".repeat(headings.size)}"
+  read(text, site.read("f"), two_species())[0].age
+}
+
+test "a heading with the word age in it is refused by name, unless there's an age column" {
+  before = each("", "tree ", "est_", "2027", "average-", "ዛፍ")
+  after = each("", "_years", " (yrs)", "2", "?", " at village")
+  if before == "" and after == "" { return }
+  heading = "{before}{each("age", "Age", "AGE")}{after}"
+  expect age_under([heading, " Age "]) == 200
+  _ = age_under(["village", heading]) catch mistake {
+    expect mistake.message.contains("\"{heading}\"")
+    return
+  }
+
+  panic("the ages were estimated")
+}
+
+test "a heading that only has age inside a longer word is ignored" {
+  expect age_under([each("village", "damage", "DAMAGE", "Agent", "ages", "stage 2", "a ge")]) == 46
+}
