@@ -80,7 +80,10 @@ its whole width and the first square just inside it, and `report` gives the same
     wide-wall: 135 m at line 10, column 8
 
 **trees.csv** has a row for each tree: `species`, `east_m` and `south_m` from the map's north-west
-corner, `height_m`, and `age` if it's known. A missing age is estimated from the height.
+corner, `height_m`, and `age` if it's known. A missing age is estimated from the height. Other columns
+are ignored. But if there's no `age` column, a heading is refused, by name, if it has `age` in it, in capitals
+or not, with no letter from a to z just before or after. So `age_years` and `Age (yrs)` are refused, while
+`village` and `damage` are ignored.
 
 **species.csv** has a row for each species:
 

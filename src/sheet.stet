@@ -14,7 +14,8 @@ pub fn each_record<T: csv.Csv + Owned>(
     var ahead = csv.reader(text, ',')
     check_next_row(edit ahead)
     var reader = csv.named_reader(text, ',')
-    reader.rename_columns(name => name.trim().lower_ascii())
+    for column in optional_columns { check_not_misnamed(column, reader.names) }
+    reader.rename_columns(column_name)
     loop {
       check_next_row(edit ahead)
       if not reader.next() { break }
@@ -28,6 +29,22 @@ pub fn each_record<T: csv.Csv + Owned>(
       csv.ParseError(error) => Mistake { message: "{error}" }
       csv.RecordError(error) => Mistake.on_line(error.line, "{error.column}: {error.message}")
       Mistake(mistake) => mistake
+    }
+  }
+}
+
+fn column_name(heading: Str) -> Text { heading.trim().lower_ascii() }
+
+// Under another heading, an optional column would be ignored, and nobody would know.
+fn check_not_misnamed(column: Str, headings: [Text]) {
+  if headings.any(heading => column_name(heading) == column) { return }
+  for heading in headings {
+    words = column_name(heading).bytes.split_where(byte => not byte.is_letter())
+    if words.any(word => word == column.bytes) {
+      fail Mistake {
+        message: "the heading \"{heading.trim()}\" isn't read. "
+          + "Change it to \"{column}\", or to a name without that word",
+      }
     }
   }
 }
