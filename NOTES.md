@@ -42,7 +42,7 @@ None.
   watered first, and watering stops once a tree reaches 2 m.
 - A wall runs along the sides of squares, in sections of 5 m, so a curved one is costed as a staircase.
   Gates cost nothing. A forest that's in separate patches gets a wall around each.
-- A path across the mouth of a bay of pasture is left outside the wall, as one between two groves is.
+- A path across a bay of pasture in one forest is judged by the same rule as a path between two groves.
 - A wall blocks an entrance if the entrance doesn't lead inside it, or if it cuts a way that's drawn on
   public ground, side to side.
 - Each of an entrance's own paths gets a gate into each patch whose wall it comes up to, at the nearest

@@ -59,9 +59,12 @@ way of it.
 a column, that has forest at both ends, as a road or a gathering place that parts a forest has. But it leaves
 out a strip that's a path across open country: one that's more than three times as long as the public ground
 is wide, at some point with no forest on either side. Each grove then has its own wall, with a gate where the
-path meets it. The limit is that this goes by shape alone. A path that's 5 m wide and 15 m from forest to
-forest still joins two groves in one wall. So does a gathering place that's 35 m wide and 100 m from forest
-to forest, while one that's 30 m wide gives them a wall each.
+path goes in. Draw it at least one square into each grove, since a path that stops at the forest's edge may
+get no gate unless it comes from an entrance.
+
+The rule's limit is that it goes by shape alone. A path that's 5 m wide and 15 m from forest to forest still
+joins two groves in one wall. So does a gathering place that's 35 m wide and 100 m from forest to forest,
+while one that's 30 m wide gives them a wall each.
 
 **Each entrance has its own way in,** however the roads are joined. A square of road outside the wall, or of
 other public ground there, belongs to the entrance with the shortest walk to it along those roads, or in a
