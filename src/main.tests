@@ -1,14 +1,18 @@
-// These tests run the real main on a simulated machine, with the small sample in the folder "p".
+// These tests run the real main on a simulated machine, with a parish in the folder "p".
 import csv
 import server/scenarios { CommandResult, run_command, write_file }
+import ./folders { Folder, bare, offer, quiet_json, strip, tended, trees_header, walled }
+import ./parish { Offer, Plan, Planting, Walling }
 import ./samples
 
-fn with_sample(scene: fn()) {
+fn with_folder(folder: Folder, scene: fn()) {
   scenarios.run(main, autostart: false, files: [("p/site.txt", "")], () => {
-    for name, text in samples.files() { write_file("p/{name}", text) }
+    folder.write()
     scene()
   })
 }
+
+fn with_sample(scene: fn()) { with_folder(Folder {}, scene) }
 
 fn printed_rows(arguments: Str) -> List<List<Text>> {
   outcome = run_command(arguments)
@@ -180,24 +184,6 @@ test "no command lets a name in the parish's files control the terminal" with sc
   })
 }
 
-// Replaces the sample with this map, and one old tree that dies in year 1 and leaves no seed.
-// Livestock kill every seedling in the open, and a wall is built at once and never crumbles.
-fn write_bare_parish(map: Str) {
-  write_file("p/site.txt", map)
-  write_file("p/species.csv", samples.species_header + "Tid,2,150,1,1,1,0,0,0,100,100\n")
-  write_file("p/trees.csv", "species,east_m,south_m,height_m,age\nTid,22,17,2,50\n")
-  write_file("p/parish.json", bare_parish_json)
-}
-
-const bare_parish_json = `
-  {
-    "grazing_percent": 100, "dry_year_percent": 0, "wall_life_years": 1000000000,
-    "workdays_for": {"wall_metre": 1, "planting": 1, "watering": 1},
-    "offers": [{"from_year": 1, "to_year": 1, "workdays": 1000, "seedlings": {"Tid": 12}}],
-    "plans": [{"name": "wall", "wall": {}}, {"name": "wide-wall", "wall": {"setback_m": 5}}]
-  }
-  `
-
 // A forest of six rows, of which the first few have gathering ground to their west.
 fn open_to_the_west(rows: Int) -> Text {
   pasture = "..........\n".repeat(2)
@@ -205,18 +191,19 @@ fn open_to_the_west(rows: Int) -> Text {
 }
 
 test "livestock kill what's planted behind a wall that's nearly all opening" with scenarios {
-  with_sample(() => {
-    ground = "GGGGGGGGGGGGGGGG\n"
-    write_bare_parish(
-      ground.repeat(5)
-        + "GGGGGGfffffGGGGG\n".repeat(3)
-        + ground.repeat(4)
-        + "GGGGGGGG.GGGGGGG\n"
-        + ground
-    )
-    planted = `25}, "planting": {"zone": "gaps"}}`
-    write_file("p/parish.json", bare_parish_json.replace("5}}", planted))
+  ground = "GGGGGGGGGGGGGGGG\n"
+  map = ground.repeat(5)
+    + "GGGGGGfffffGGGGG\n".repeat(3)
+    + ground.repeat(4)
+    + "GGGGGGGG.GGGGGGG\n"
+    + ground
+  plan = Plan {
+    name: "wide-wall",
+    wall: Walling { setback_m: 25 },
+    planting: Planting { zone: :gaps },
+  }
 
+  with_folder(bare(map, plan), () => {
     rows = printed_rows("ledger p wide-wall").map(row => row.join(","))
     expect rows[1] == "1,Tid,1,0,12,12,0,0,0,0,1,0"
     expect rows[2..] == List.filled_by(99, at => "{at + 2},Tid,0,0,0,0,0,0,0,0,0,0")
@@ -224,8 +211,7 @@ test "livestock kill what's planted behind a wall that's nearly all opening" wit
 }
 
 test "nobody builds, pays for or misses any wall in a wide opening" with scenarios {
-  with_sample(() => {
-    write_bare_parish(open_to_the_west(6))
+  with_folder(bare(open_to_the_west(6)), () => {
     rows = printed_rows("work p wide-wall").map(row => row.join(","))
     expect rows[1] == "1,normal,120,0,0,0,120.00,1000.00"
     expect rows[2..] == List.filled_by(99, at => "{at + 2},normal,0,0,0,0,0.00,0.00")
@@ -235,7 +221,7 @@ test "nobody builds, pays for or misses any wall in a wide opening" with scenari
 
 // What compare prints after the species with no successors.
 fn after_the_losses(map: Str) -> Text {
-  write_bare_parish(map)
+  bare(map).write()
   outcome = run_command("compare p --runs 2")
   expect outcome.exit_code == 0 and outcome.stderr == ""
   outcome.stdout.split_text("Tid (2 of 2)\n").last() else panic("a split has a part")
@@ -249,7 +235,7 @@ test "compare ends by naming an opening over 20 m, and otherwise adds nothing" w
     expect after_the_losses(open_to_the_west(5))
       == openings_heading + "wide-wall: 25 m at line 3, column 3\n"
 
-    write_bare_parish(open_to_the_west(6))
+    bare(open_to_the_west(6)).write()
     expect run_command("compare p --runs 2").stdout == """
       The survey has 1 old tree, with 0.00 ha of canopy.
       These are the averages of 2 runs of each plan at year 100, with the best plan first.
@@ -301,8 +287,7 @@ test "an opening goes on round corners, and each of a plan's is named" with scen
 }
 
 test "the report names a plan's wide openings in its own section" with scenarios {
-  with_sample(() => {
-    write_bare_parish(open_at_both_ends)
+  with_folder(bare(open_at_both_ends), () => {
     page = run_command("report p --runs 2").stdout
     section = page.split_text("<section>").first_where(part => part.contains("Plan: wide-wall<"))
     expect section?.contains(
@@ -314,37 +299,26 @@ test "the report names a plan's wide openings in its own section" with scenarios
 }
 
 test "a plan's name can't break the line that names its opening" with scenarios {
-  with_sample(() => {
-    write_bare_parish(open_to_the_west(6))
-    write_file("p/parish.json", bare_parish_json.replace("wide-wall", `wide\nwall`))
+  plan = Plan { name: "wide\nwall", wall: Walling { setback_m: 5 } }
+  with_folder(bare(open_to_the_west(6), plan), () => {
     expect run_command("compare p --runs 1").stdout
       .ends_with(openings_heading + "wide\u{fffd}wall: 30 m at line 3, column 3\n")
   })
 }
 
-// With this offer and plan, and no livestock, no dry years and a wall that never crumbles.
-fn write_quiet_parish(offer: Str, plan: Str) {
-  write_file("p/parish.json", quiet_parish_json.replace("OFFER", offer).replace("PLAN", plan))
-}
-
-const quiet_parish_json = `
-  {
-    "grazing_percent": 0, "dry_year_percent": 0, "wall_life_years": 1000000000,
-    "workdays_for": {"wall_metre": 1, "planting": 0.5, "watering": 0.25},
-    "offers": [OFFER], "plans": [PLAN]
-  }
-  `
-
 test "a plan with a target neither plants nor names a species that wasn't surveyed" with scenarios {
-  with_sample(() => {
-    write_file("p/site.txt", "fff\nfff\n")
-    write_file("p/trees.csv", "species,east_m,south_m,height_m,age\nTid,2,2,2,50\n")
-    figures = "2,150,1,1,1,0,0,0,100,100"
-    write_file("p/species.csv", "{samples.species_header}Tid,{figures}\nZigba,{figures}\n")
-    write_quiet_parish(
-      `{"from_year": 1, "to_year": 100, "workdays": 10, "seedlings": {"Zigba": 5}}`,
-      `{"name": "heirs", "planting": {"zone": "gaps", "heirs_per_old_tree": 3}}`,
-    )
+  figures = "2,150,1,1,1,0,0,0,100,100"
+  folder = Folder {
+    site_txt: "fff\nfff\n",
+    species_csv: "{samples.species_header}Tid,{figures}\nZigba,{figures}\n",
+    trees_csv: trees_header + "Tid,2,2,2,50\n",
+    parish_json: quiet_json(
+      [offer(1, 100, 10, [("Zigba", 5)])],
+      [Plan { name: "heirs", planting: Planting { zone: :gaps, heirs_per_old_tree: 3 } }],
+    ),
+  }
+
+  with_folder(folder, () => {
     expect run_command("compare p --runs 2").stdout == """
       The survey has 1 old tree, with 0.00 ha of canopy.
       These are the averages of 2 runs of each plan at year 100, with the best plan first.
@@ -366,40 +340,9 @@ test "a plan with a target neither plants nor names a species that wasn't survey
   })
 }
 
-// A strip of forest with old trees of four species, none of which grows much or bears seed. The
-// plan "heirs" plants its gaps, with these fields, and Warka isn't offered.
-fn write_strip(workdays: Int, fields: Str) {
-  write_file("p/site.txt", "............\nffff+fffffff\n............\n")
-  write_file("p/species.csv", samples.species_header + strip_species)
-  write_file("p/trees.csv", strip_trees)
-  offer = `{"from_year": 1, "to_year": 2, "workdays": DAYS, `
-    + `"seedlings": {"Weira": 9, "Tid": 9, "Wanza": 9, "Zigba": 9}}`
-  plan = `{"name": "heirs", "planting": {"zone": "gaps", FIELDS}}`
-  write_quiet_parish(offer.replace("DAYS", "{workdays}"), plan.replace("FIELDS", fields))
-}
-
-const strip_species = """
-  Weira,8,150,120,1,10000,0,0,10,100,90
-  Tid,8,150,120,1,10000,0,0,30,100,45
-  Wanza,8,150,120,1,10000,0,0,90,100,80
-  Warka,8,150,15,1,10000,0,0,50,100,95
-  Zigba,8,150,120,1,10000,0,0,6,100,60
-  """
-
-const strip_trees = """
-  species,east_m,south_m,height_m,age
-  Weira,2,7,12,100
-  Weira,17,7,10,100
-  Tid,32,7,14,100
-  Wanza,57,7,9,100
-  Warka,22,7,16,100
-  Weira,22,7,2,10
-  Tid,42,7,1.9,10
-  """
-
 test "needs says which species lack room, and which lack seedlings" with scenarios {
-  with_sample(() => {
-    write_strip(100, `"heirs_per_old_tree": 3, "to_year": 1`)
+  planting = Planting { zone: :gaps, heirs_per_old_tree: 3, to_year: 1 }
+  with_folder(strip(100, planting), () => {
     expect run_command("needs p heirs").stdout == """
       year,species,target,heirs,planted,short,lacks
       1,Weira,6,1,4,1,room
@@ -412,8 +355,8 @@ test "needs says which species lack room, and which lack seedlings" with scenari
 }
 
 test "needs counts a seedling's watering in its cost, and goes on a year at a time" with scenarios {
-  with_sample(() => {
-    write_strip(2, `"heirs_per_old_tree": 1, "to_year": 2, "watering_years": 2`)
+  planting = Planting { zone: :gaps, heirs_per_old_tree: 1, to_year: 2, watering_years: 2 }
+  with_folder(strip(2, planting), () => {
     expect run_command("needs p heirs").stdout == """
       year,species,target,heirs,planted,short,lacks
       1,Weira,2,1,0,1,workdays
@@ -429,6 +372,14 @@ test "needs counts a seedling's watering in its cost, and goes on a year at a ti
   })
 }
 
+// A parish.json whose plan "plant" has this planting, which needn't be a valid one.
+fn with_planting(planting: Str) -> Text {
+  """
+    \{"grazing_percent": 0, "workdays_for": \{"wall_metre": 1, "planting": 1, "watering": 1},
+    "offers": [], "plans": [\{"name": "plant", "planting": {planting}}]}
+    """
+}
+
 test "needs refuses a plan with no target, and a file with a bad one" with scenarios {
   with_sample(() => {
     for plan in ["no-action", "plant", "all"] {
@@ -438,8 +389,8 @@ test "needs refuses a plan with no target, and a file with a bad one" with scena
       }
     }
 
-    write_strip(100, `"heirs_per_old_tree": 0`)
-    expect run_command("needs p heirs") == CommandResult {
+    write_file("p/parish.json", with_planting(`{"zone": "gaps", "heirs_per_old_tree": 0}`))
+    expect run_command("needs p plant") == CommandResult {
       exit_code: 1,
       stderr: `church-forest: parish.json: "plans[0].planting.heirs_per_old_tree": `
         + "must be a whole number from 1 to 100\n",
@@ -447,15 +398,8 @@ test "needs refuses a plan with no target, and a file with a bad one" with scena
   })
 }
 
-// Gives the sample's plan "all" a target.
-fn write_target() {
-  target = `"edge", "heirs_per_old_tree": 4`
-  write_file("p/parish.json", samples.parish_json.replace(`"edge"`, target))
-}
-
 test "needs follows the same run as the ledger" with scenarios {
-  with_sample(() => {
-    write_target()
+  with_folder(folders.sample_with_target(), () => {
     planted = ["", "--run 2", "--seed 2"].map(options => {
       rows = printed_rows("needs p all {options}").map(row => (row[0], row[1], row[4]))
       expect rows == printed_rows("ledger p all {options}").map(row => (row[0], row[1], row[4]))
@@ -469,14 +413,14 @@ test "needs follows the same run as the ledger" with scenarios {
 const sheet_heading = "job,line,column,east_m,south_m,side,species\n"
 
 test "a sheet has every gate and that year's walling, or only a heading" with scenarios {
-  with_sample(() => {
-    write_file("p/site.txt", ".....\n.fff.\n=Eff.\n.....\n")
-    write_file("p/species.csv", samples.species_header + "Tid,2,150,1,1,10000,0,0,0,100,100\n")
-    write_file("p/trees.csv", "species,east_m,south_m,height_m,age\nTid,12,7,2,50\n")
-    write_quiet_parish(
-      `{"from_year": 1, "to_year": 2, "workdays": 27}`,
-      `{"name": "wall", "wall": {}}`,
-    )
+  folder = Folder {
+    site_txt: ".....\n.fff.\n=Eff.\n.....\n",
+    species_csv: samples.species_header + "Tid,2,150,1,1,10000,0,0,0,100,100\n",
+    trees_csv: trees_header + "Tid,12,7,2,50\n",
+    parish_json: quiet_json([offer(1, 2, 27)], [Plan { name: "wall", wall: Walling {} }]),
+  }
+
+  with_folder(folder, () => {
     expect run_command("sheet p wall --year 2").stdout == """
       job,line,column,east_m,south_m,side,species
       gate,2,2,7.5,7.5,south,
@@ -493,8 +437,8 @@ test "a sheet has every gate and that year's walling, or only a heading" with sc
 }
 
 test "a sheet says where each seedling goes, in year 1 by default" with scenarios {
-  with_sample(() => {
-    write_strip(100, `"heirs_per_old_tree": 2, "to_year": 1`)
+  planting = Planting { zone: :gaps, heirs_per_old_tree: 2, to_year: 1 }
+  with_folder(strip(100, planting), () => {
     expect run_command("sheet p heirs").stdout == """
       job,line,column,east_m,south_m,side,species
       plant,2,3,12.5,7.5,,Tid
@@ -509,8 +453,8 @@ test "a sheet says where each seedling goes, in year 1 by default" with scenario
 }
 
 test "a sheet waters last year's seedlings along with this year's" with scenarios {
-  with_sample(() => {
-    write_strip(2, `"heirs_per_old_tree": 1, "to_year": 2, "watering_years": 2`)
+  planting = Planting { zone: :gaps, heirs_per_old_tree: 1, to_year: 2, watering_years: 2 }
+  with_folder(strip(2, planting), () => {
     expect run_command("sheet p heirs --year 2").stdout == """
       job,line,column,east_m,south_m,side,species
       plant,2,10,47.5,7.5,,Weira
@@ -533,7 +477,7 @@ test "a sheet's year is from 1 to 100" with scenarios {
 
 test "a printed sheet lists just what the printed books pay for" with scenarios {
   with_sample(() => {
-    if each(false, true) { write_target() }
+    if each(false, true) { folders.sample_with_target().write() }
     diary = printed_rows("work p all --seed 7 --run 3")
     ledger = printed_rows("ledger p all --seed 7 --run 3")
     for year in [1, 2, 3, 4, 5, 12, 20, 21, 100] {
@@ -552,14 +496,17 @@ test "a printed sheet lists just what the printed books pay for" with scenarios 
 }
 
 test "needs and sheet keep a name in its cell, and out of the terminal's control" with scenarios {
-  with_sample(() => {
-    name = "\"t\u{1b}[2J,id\""
-    write_file("p/species.csv", samples.species_csv.replace("weira", name))
-    write_file("p/trees.csv", samples.trees_csv.replace("weira", name))
-    write_quiet_parish(
-      `{"from_year": 1, "to_year": 1, "workdays": 9, "seedlings": {"t\u001b[2J,id": 1}}`,
-      `{"name": "heirs", "planting": {"zone": "gaps", "heirs_per_old_tree": 1}}`,
-    )
+  name = "t\u{1b}[2J,id"
+  folder = Folder {
+    species_csv: samples.species_csv.replace("weira", "\"{name}\""),
+    trees_csv: samples.trees_csv.replace("weira", "\"{name}\""),
+    parish_json: quiet_json(
+      [offer(1, 1, 9, [(name, 1)])],
+      [Plan { name: "heirs", planting: Planting { zone: :gaps, heirs_per_old_tree: 1 } }],
+    ),
+  }
+
+  with_folder(folder, () => {
     for (command, column) in [("needs", 1), ("sheet", 6)] {
       rows = csv.rows(run_command("{command} p heirs").stdout, ',')
       expect rows[1].size == 7 and rows[1][column] == "t\u{fffd}[2J,id"
@@ -567,49 +514,30 @@ test "needs and sheet keep a name in its cell, and out of the terminal's control
   })
 }
 
-// A strip of forest where every Bisana dies within a year, and Weira hardly grows. It has one old
-// Weira and these other trees, and the plan "tend" plants its gaps, with these fields.
-fn write_tended(fields: Str, offers: Str = plenty, trees: Str = "") {
-  write_file("p/site.txt", "........\nff++fff.\n........\n")
-  write_file("p/species.csv", samples.species_header + tended_species)
-  write_file("p/trees.csv", "species,east_m,south_m,height_m,age\nWeira,2,7,8,100\n{trees}")
-  plan = `{"name": "tend", "planting": {"zone": "gaps", FIELDS}}`
-  write_quiet_parish(offers, plan.replace("FIELDS", fields))
-}
-
-const tended_species = """
-  Weira,2,150,150,1,10000,0,0,0,100,90
-  Bisana,2,150,1,1,1,0,0,0,100,15
-  Zigba,8,150,1,100,10000,0,0,0,100,60
-  """
-
-const plenty =
-  `{"from_year": 1, "to_year": 100, "workdays": 50, "seedlings": {"Weira": 9, "Bisana": 9}}`
+const plenty = [("Weira", 9), ("Bisana", 9)]
 
 // Offers only so many Bisana in year 1, and these seedlings after that.
-fn bisanas_then(bisanas: Int, later: Str) -> Text {
-  offers = `{"from_year": 1, "to_year": 1, "workdays": 50, "seedlings": {"Bisana": FIRST}}, `
-    + `{"from_year": 2, "to_year": 100, "workdays": 50, "seedlings": {LATER}}`
-  offers.replace("FIRST", "{bisanas}").replace("LATER", later)
+fn bisanas_then(bisanas: Int, later: [(Str, Int)]) -> List<Offer> {
+  [offer(1, 1, 50, [("Bisana", bisanas)]), offer(2, 100, 50, later)]
 }
 
 test "a plan that replants goes on replacing its losses after its last year" with scenarios {
-  with_sample(() => {
-    write_tended(`"to_year": 1, "replant": true`)
+  planting = Planting { zone: :gaps, to_year: 1, replant: true }
+  with_folder(tended(planting, [offer(1, 100, 50, plenty)]), () => {
     expect run_command("sheet p tend --year 3").stdout == """
       job,line,column,east_m,south_m,side,species
       plant,2,2,7.5,7.5,,Bisana
       plant,2,7,32.5,7.5,,Bisana
 
       """
-    write_tended(`"to_year": 1, "replant": false`)
+    tended(Planting { ..planting, replant: false }, [offer(1, 100, 50, plenty)]).write()
     expect run_command("sheet p tend --year 2") == CommandResult { stdout: sheet_heading }
   })
 }
 
 test "a loss keeps its species and its square, and new planting takes the rest" with scenarios {
-  with_sample(() => {
-    write_tended(`"replant": true`, bisanas_then(2, `"Weira": 9, "Bisana": 9`))
+  planting = Planting { zone: :gaps, replant: true }
+  with_folder(tended(planting, bisanas_then(2, plenty)), () => {
     expect run_command("sheet p tend --year 2").stdout == """
       job,line,column,east_m,south_m,side,species
       plant,2,2,7.5,7.5,,Bisana
@@ -622,8 +550,8 @@ test "a loss keeps its species and its square, and new planting takes the rest" 
 }
 
 test "a replacement is watered and paid for like any seedling" with scenarios {
-  with_sample(() => {
-    write_tended(`"to_year": 1, "watering_years": 2, "replant": true`)
+  planting = Planting { zone: :gaps, to_year: 1, watering_years: 2, replant: true }
+  with_folder(tended(planting, [offer(1, 100, 50, plenty)]), () => {
     expect run_command("sheet p tend --year 3").stdout == """
       job,line,column,east_m,south_m,side,species
       plant,2,2,7.5,7.5,,Bisana
@@ -644,21 +572,17 @@ test "a replacement is watered and paid for like any seedling" with scenarios {
 }
 
 test "a surveyed seedling isn't replaced, nor a loss where a tree has reached 2 m" with scenarios {
-  with_sample(() => {
-    trees = "Zigba,22,7,1.9,5\nBisana,32,7,1,5\n"
-    write_tended(`"to_year": 1, "replant": true`, bisanas_then(2, `"Bisana": 9`), trees)
+  trees = "Zigba,22,7,1.9,5\nBisana,32,7,1,5\n"
+  planting = Planting { zone: :gaps, to_year: 1, replant: true }
+  with_folder(tended(planting, bisanas_then(2, [("Bisana", 9)]), trees), () => {
     expect run_command("sheet p tend --year 2").stdout
       == sheet_heading + "plant,2,2,7.5,7.5,,Bisana\n"
   })
 }
 
 test "needs counts replacements as planted, and ends with the new planting" with scenarios {
-  with_sample(() => {
-    write_tended(
-      `"to_year": 2, "heirs_per_old_tree": 9, "replant": true`,
-      bisanas_then(3, `"Weira": 9, "Bisana": 9`),
-      "Bisana,37,7,2,50\n",
-    )
+  planting = Planting { zone: :gaps, to_year: 2, heirs_per_old_tree: 9, replant: true }
+  with_folder(tended(planting, bisanas_then(3, plenty), "Bisana,37,7,2,50\n"), () => {
     expect run_command("needs p tend").stdout == """
       year,species,target,heirs,planted,short,lacks
       1,Weira,9,0,0,9,seedlings
@@ -671,18 +595,10 @@ test "needs counts replacements as planted, and ends with the new planting" with
 }
 
 test "a loss that the next year's offer doesn't cover is forgotten" with scenarios {
-  with_sample(() => {
-    lean = each(
-      `"workdays": 50, "seedlings": {"Bisana": 1}`,
-      `"workdays": 0.99, "seedlings": {"Bisana": 9}`,
-    )
-    offers = [
-      plenty.replace("100", "1"),
-      `{"from_year": 2, "to_year": 2, LEAN}`.replace("LEAN", lean),
-      plenty.replace(`"from_year": 1`, `"from_year": 3`),
-    ]
-
-    write_tended(`"to_year": 1, "replant": true`, offers.join(", "))
+  lean = each(offer(2, 2, 50, [("Bisana", 1)]), offer(2, 2, 0.99, [("Bisana", 9)]))
+  offers = [offer(1, 1, 50, plenty), lean, offer(3, 100, 50, plenty)]
+  planting = Planting { zone: :gaps, to_year: 1, replant: true }
+  with_folder(tended(planting, offers), () => {
     for year in [2, 3] {
       expect run_command("sheet p tend --year {year}").stdout
         == sheet_heading + "plant,2,2,7.5,7.5,,Bisana\n"
@@ -692,20 +608,10 @@ test "a loss that the next year's offer doesn't cover is forgotten" with scenari
 
 test "a file whose replant isn't true or false is refused" with scenarios {
   with_sample(() => {
-    write_tended(`"replant": "yes"`)
-    outcome = run_command("sheet p tend")
+    write_file("p/parish.json", with_planting(`{"zone": "gaps", "replant": "yes"}`))
+    outcome = run_command("sheet p plant")
     expect outcome.exit_code == 1 and outcome.stdout == "" and outcome.stderr.contains("replant")
   })
-}
-
-// Replaces the sample with this map and one old tree. The plan "wall" can be built in a year.
-fn write_walled(map: Str, setback_m: Int = 0) {
-  write_file("p/site.txt", map)
-  write_file("p/trees.csv", "species,east_m,south_m,height_m,age\nweira,7,2,15,100\n")
-  write_quiet_parish(
-    `{"from_year": 1, "to_year": 100, "workdays": 1000}`,
-    `{"name": "wall", "wall": {"setback_m": SETBACK}}`.replace("SETBACK", "{setback_m}"),
-  )
 }
 
 // The line, column and side of each of the first year's jobs of this kind.
@@ -726,8 +632,7 @@ const joined_roads = """
   """
 
 test "an entrance's road doesn't end at a blank wall because it joins another's" with scenarios {
-  with_sample(() => {
-    write_walled(joined_roads)
+  with_folder(walled(joined_roads), () => {
     expect places_of("gate") == ["4 10 north", "7 7 west"]
     expect places_of("wall").size == 22
   })
@@ -743,9 +648,9 @@ test "an entrance that stands back keeps its gate when its road joins another's"
       for edit line in lines[20..27] { line = "=" + line[1..] }
     }
 
-    write_walled(lines.join("\n"))
+    walled(lines.join("\n")).write()
     expect places_of("gate") == ["20 10 west", "26 12 west", "32 23 south"]
-    write_walled(lines.join("\n"), 15)
+    walled(lines.join("\n"), 15).write()
     expect places_of("gate") == ["20 7 west", "28 10 west", "34 23 south"]
   })
 }
@@ -760,8 +665,7 @@ const two_groves = """
   """
 
 test "two groves with a straight path between them each have their own wall" with scenarios {
-  with_sample(() => {
-    write_walled(two_groves)
+  with_folder(walled(two_groves), () => {
     expect places_of("gate") == ["3 6 east", "3 27 west", "5 4 south"]
     expect 5 * places_of("wall").size == 185
     expect not run_command("compare p --runs 1").stdout.contains("Openings")
@@ -780,8 +684,7 @@ const parted_forest = """
   """
 
 test "a forest that's only parted by a road has one wall" with scenarios {
-  with_sample(() => {
-    write_walled(parted_forest)
+  with_folder(walled(parted_forest), () => {
     expect places_of("gate") == ["2 5 north", "7 5 south"]
     expect places_of("wall").size == 26
   })
@@ -817,8 +720,7 @@ const stepped_path = """
   """
 
 test "a path with a corner-to-corner step is refused, under any plan" with scenarios {
-  with_sample(() => {
-    write_walled(stepped_path)
+  with_folder(walled(stepped_path), () => {
     command = each("compare p --runs 2", "sheet p wall", "ledger p no-action")
     expect run_command(command) == CommandResult {
       exit_code: 1,

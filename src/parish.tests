@@ -30,6 +30,48 @@ test "doing nothing is always the first plan" {
   ]
 }
 
+const every_field = `
+  {
+    "grazing_percent": 75, "dry_year_percent": 5, "wall_life_years": 30,
+    "workdays_for": {"wall_metre": 0.8, "planting": 0.2, "watering": 3},
+    "offers": [{"from_year": 2, "to_year": 9, "workdays": 0.99, "seedlings": {"weira": 12}}],
+    "plans": [{
+      "name": "a",
+      "wall": {"setback_m": 15, "from_year": 4},
+      "planting": {
+        "zone": "edge", "species": ["weira"], "from_year": 6, "to_year": 7, "watering_years": 8,
+        "heirs_per_old_tree": 10, "replant": true
+      }
+    }]
+  }
+  `
+
+test "each field is read by the name that README.md gives it" {
+  var offer = Offer { from_year: 2, to_year: 9, workdays: 0.99 }
+  offer.seedlings["weira"] = 12
+  planting = Planting {
+    zone: :edge,
+    species: ["weira"],
+    from_year: 6,
+    to_year: 7,
+    watering_years: 8,
+    heirs_per_old_tree: 10,
+    replant: true,
+  }
+
+  expect read(every_field, two_species()) == Parish {
+    grazing_percent: 75.0,
+    dry_year_percent: 5.0,
+    wall_life_years: 30,
+    workdays_for: Costs { wall_metre: 0.8, planting: 0.2, watering: 3 },
+    offers: [offer],
+    plans: [
+      Plan { name: "no-action" },
+      Plan { name: "a", wall: Walling { setback_m: 15, from_year: 4 }, planting },
+    ],
+  }
+}
+
 test "a mistake in an offer is explained" {
   expect mistake_in("{early},{early}", "") == "more than one offer covers year 2"
   expect mistake_in(early.replace("weira", "tid"), "") == `"tid" isn't in species.csv`
@@ -47,13 +89,17 @@ test "a mistake in a plan is explained" {
 test "two offers can't share even one year" {
   year = each(1, 50, 100)
   whole = `{"from_year": 1, "to_year": 100, "workdays": 5}`
-  single = `{"from_year": Y, "to_year": Y, "workdays": 9}`.replace("Y", "{year}")
+  single = json.object().int("from_year", year).int("to_year", year).int("workdays", 9).finish()
   expect mistake_in("{whole},{single}", "") == "more than one offer covers year {year}"
 }
 
-fn plan_with_target(target: Str) -> Text {
-  `{"name": "a", "planting": {"zone": "gaps", "heirs_per_old_tree": N}}`.replace("N", target)
+// A plan that plants its gaps, with one more field, whose value is given as JSON.
+fn plan_with(field: Str, value: Str) -> Text {
+  planting = json.object().text("zone", "gaps").raw(field, value)
+  json.object().text("name", "a").object("planting", planting).finish()
 }
+
+fn plan_with_target(target: Str) -> Text { plan_with("heirs_per_old_tree", target) }
 
 test "a planting may have from 1 to 100 heirs per old tree" {
   heirs = each(1, 3, 100)
@@ -74,17 +120,13 @@ test "the fields that could be null before there were targets still can be" {
   expect mistake_in("", `{"name": "a", "planting": {"zone": "gaps", "species": null}}`) == "none"
 }
 
-fn plan_with_replant(value: Str) -> Text {
-  `{"name": "a", "planting": {"zone": "gaps", "replant": VALUE}}`.replace("VALUE", value)
-}
-
 test "a planting replants only if it says so" {
   replant = each(false, true)
-  expect read_with("", plan_with_replant("{replant}")).plans[1].planting?.replant == replant
+  expect read_with("", plan_with("replant", "{replant}")).plans[1].planting?.replant == replant
   expect read_with("", plan_with_target("3")).plans[1].planting?.replant == false
 }
 
 test "replant can only be true or false" {
   value = each(`"yes"`, `"true"`, "1", "0", "null", "[true]", `{}`)
-  expect mistake_in("", plan_with_replant(value)).starts_with(`"plans[0].planting.replant": `)
+  expect mistake_in("", plan_with("replant", value)).starts_with(`"plans[0].planting.replant": `)
 }
