@@ -6,8 +6,17 @@ import ./folders { Folder, offer, quiet_json }
 import ./parish { Plan, Planting }
 import ./samples
 
+pub fn with_files(files: [(Str, Text)], scene: fn()) {
+  scenarios.run(
+    main,
+    autostart: false,
+    files: files.map(((path, text)) => (path, text.bytes)),
+    scene,
+  )
+}
+
 pub fn with_folder(folder: Folder, scene: fn()) {
-  scenarios.run(main, autostart: false, files: [("p/site.txt", "")], () => {
+  with_files([("p/site.txt", "")], () => {
     folder.write()
     scene()
   })

@@ -1,6 +1,6 @@
 // The commands `compare`, `report` and `map`.
 import server/scenarios { run_command, write_file }
-import ../folders { Folder, offer, quiet_json, trees_header }
+import ../folders { Folder, offer, quiet_json, trees_header, walled }
 import ../main { number, printed_rows, with_folder, with_sample }
 import ../parish { Plan, Planting }
 import ../samples
@@ -100,5 +100,113 @@ test "map draws the year that's asked for" with scenarios {
     future = run_command("map p all").stdout.cut_text("O old canopy").0
     expect future.contains("N") and future.contains("#")
     expect run_command("map p all --year 101").exit_code == 2
+  })
+}
+
+test "map leaves out a wall along public ground, and shows a sapling" with scenarios {
+  folder = Folder {
+    ..walled("......\n.fff..\n=E=fx.\n.fCf..\n======\n"),
+    species_csv: samples.species_header + "Weira,8,20,8,1,10000,0,0,0,100,90\n",
+    trees_csv: trees_header + "Weira,17,7,20,100\nWeira,7,17,3,10\n",
+  }
+
+  with_folder(folder, () => {
+    expect run_command("map p wall --year 1").stdout == """
+
+       .###..
+       #__O#.
+       =E=_#.
+       #yC_#.
+       ======
+
+      O old canopy  N new canopy  y saplings  _ open forest floor  # wall
+      C church  = path  E entrance  + grave  G gathering place  . pasture  x field
+
+      """
+  })
+}
+
+const whole_report: [u8] = embed "golden/report.html"
+
+test "a whole report, of a forest whose only tree dies" with scenarios {
+  folder = Folder {
+    ..walled(".ff.\n=Ef.\n.fC.\n"),
+    species_csv: samples.species_header + "Tid,2,150,150,1,1,0,0,0,100,100\n",
+    trees_csv: trees_header + "Tid,12,2,8,50\n",
+  }
+
+  with_folder(folder, () => {
+    expect run_command("report p --runs 1").stdout == whole_report.utf8_lossy()
+  })
+}
+
+const lively_species = """
+  Weira,8,20,15,28,320,2,20,10,70,90
+  Bisana,8,18,12,85,70,2,20,45,55,15
+  """
+
+const lively_trees = """
+  Weira,12,12,15,200
+  Weira,32,17,14,180
+  Weira,37,32,16,
+  Bisana,12,32,12,40
+  Bisana,22,27,3,
+  """
+
+const lively_json = `
+  {
+    "grazing_percent": 75, "dry_year_percent": 20, "wall_life_years": 40,
+    "workdays_for": {"wall_metre": 1, "planting": 0.5, "watering": 0.25},
+    "offers": [
+      {"from_year": 1, "to_year": 30, "workdays": 60, "seedlings": {"Weira": 4, "Bisana": 2}},
+      {"from_year": 31, "to_year": 100, "workdays": 10, "seedlings": {"Weira": 1}}
+    ],
+    "plans": [
+      {
+        "name": "tend", "wall": {},
+        "planting": {"zone": "gaps", "to_year": 5, "watering_years": 2, "replant": true}
+      },
+      {
+        "name": "heirs", "wall": {"from_year": 3},
+        "planting": {"zone": "gaps", "to_year": 20, "heirs_per_old_tree": 2, "replant": true}
+      },
+      {
+        "name": "edge", "wall": {"setback_m": 5},
+        "planting": {"zone": "edge", "from_year": 2, "species": ["Weira"], "watering_years": 1}
+      }
+    ]
+  }
+  `
+
+test "a seed gives just these figures, with grazing, drought and every kind of job" with scenarios {
+  folder = Folder {
+    species_csv: samples.species_header + lively_species,
+    trees_csv: trees_header + lively_trees,
+    parish_json: lively_json,
+  }
+
+  with_folder(folder, () => {
+    expect run_command("compare p --seed 7 --runs 5").stdout == """
+      The survey has 4 old trees, with 0.03 ha of canopy.
+      These are the averages of 5 runs of each plan at year 100, with the best plan first.
+
+      Plan       Old trees replaced  Worst to best  Canopy ha  Planted  Workdays
+      tend                     100%   100% to 100%       0.10       38       352
+      heirs                    100%   100% to 100%       0.08       30       368
+      edge                      90%    75% to 100%       0.13      122       583
+      no-action                  5%      0% to 25%       0.02        0         0
+
+      Successors: trees that have grown into adults since the survey
+      Species  Old trees  tend  heirs  edge  no-action
+      Weira            3  10.0    8.6  26.4        0.0
+      Bisana           1  10.2    7.6   3.6        0.8
+
+      Species with no successors, and in how many runs
+      tend       none
+      heirs      none
+      edge       Bisana (2 of 5)
+      no-action  Weira (5 of 5), Bisana (4 of 5)
+
+      """
   })
 }

@@ -78,3 +78,53 @@ test "a forest that's only parted by a road has one wall" with scenarios {
     expect places_of("wall").size == 26
   })
 }
+
+const three_groves = """
+  .ff...ff....ff.
+  .ff===f======f.
+  .Ef...ff....ff.
+  .=.............
+  """
+
+test "a short path joins two groves in one wall, and a longer one doesn't" with scenarios {
+  with_folder(walled(three_groves), () => {
+    expect run_command("sheet p wall").stdout == """
+      job,line,column,east_m,south_m,side,species
+      gate,2,2,7.5,7.5,south,
+      gate,2,8,37.5,7.5,east,
+      gate,2,13,62.5,7.5,west,
+      gate,3,3,12.5,12.5,west,
+      wall,1,2,7.5,2.5,north,
+      wall,1,2,7.5,2.5,west,
+      wall,1,3,12.5,2.5,north,
+      wall,1,3,12.5,2.5,east,
+      wall,1,7,32.5,2.5,north,
+      wall,1,7,32.5,2.5,west,
+      wall,1,8,37.5,2.5,north,
+      wall,1,8,37.5,2.5,east,
+      wall,1,13,62.5,2.5,north,
+      wall,1,13,62.5,2.5,west,
+      wall,1,14,67.5,2.5,north,
+      wall,1,14,67.5,2.5,east,
+      wall,2,2,7.5,7.5,west,
+      wall,2,4,17.5,7.5,north,
+      wall,2,4,17.5,7.5,south,
+      wall,2,5,22.5,7.5,north,
+      wall,2,5,22.5,7.5,south,
+      wall,2,6,27.5,7.5,north,
+      wall,2,6,27.5,7.5,south,
+      wall,2,14,67.5,7.5,east,
+      wall,3,3,12.5,12.5,east,
+      wall,3,3,12.5,12.5,south,
+      wall,3,7,32.5,12.5,south,
+      wall,3,7,32.5,12.5,west,
+      wall,3,8,37.5,12.5,east,
+      wall,3,8,37.5,12.5,south,
+      wall,3,13,62.5,12.5,south,
+      wall,3,13,62.5,12.5,west,
+      wall,3,14,67.5,12.5,east,
+      wall,3,14,67.5,12.5,south,
+
+      """
+  })
+}

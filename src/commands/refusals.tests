@@ -1,7 +1,8 @@
 // The files and options that the commands refuse, and what they say.
 import server/scenarios { CommandResult, run_command, write_file }
-import ../folders { walled }
-import ../main { with_folder, with_sample }
+import ../folders { Folder, walled }
+import ../main { with_files, with_folder, with_sample }
+import ../samples
 
 test "a mistake exits with 1, and a bad option or a missing file with 2" with scenarios {
   with_sample(() => {
@@ -20,6 +21,20 @@ test "a mistake exits with 1, and a bad option or a missing file with 2" with sc
     expect run_command("ledger p all") == CommandResult {
       exit_code: 1,
       stderr: "church-forest: trees.csv: line 2: height_m: must be above 0 and at most 150 metres\n",
+    }
+  })
+}
+
+test "a folder with no survey exits with 2, and the file is named" with scenarios {
+  files = [
+    ("p/site.txt", samples.site_txt),
+    ("p/species.csv", samples.species_csv),
+    ("p/parish.json", samples.parish_json),
+  ]
+  with_files(files, () => {
+    expect run_command("work p all") == CommandResult {
+      exit_code: 2,
+      stderr: "church-forest: \"p/trees.csv\": no such file or folder\n",
     }
   })
 }
@@ -115,5 +130,26 @@ test "a file whose replant isn't true or false is refused" with scenarios {
     write_file("p/parish.json", with_planting(`{"zone": "gaps", "replant": "yes"}`))
     outcome = run_command("sheet p plant")
     expect outcome.exit_code == 1 and outcome.stdout == "" and outcome.stderr.contains("replant")
+  })
+}
+
+const null_fields = `
+  {
+    "grazing_percent": 0, "workdays_for": {"wall_metre": 1, "planting": 1, "watering": 1},
+    "offers": [],
+    "plans": [
+      {"name": "bare", "wall": null, "planting": null},
+      {"name": "heirs", "planting": {"zone": "gaps", "species": null, "heirs_per_old_tree": null}}
+    ]
+  }
+  `
+
+test "a null target is refused by its place, though other fields may be null" with scenarios {
+  with_folder(Folder { parish_json: null_fields }, () => {
+    expect run_command("ledger p heirs") == CommandResult {
+      exit_code: 1,
+      stderr: `church-forest: parish.json: "plans[1].planting.heirs_per_old_tree": `
+        + "is needed\n",
+    }
   })
 }

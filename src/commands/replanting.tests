@@ -82,6 +82,20 @@ test "a loss that the next year's offer doesn't cover is forgotten" with scenari
   })
 }
 
+test "a short offer replaces the first losses in reading order, and no others later"
+    with scenarios {
+  offers = [
+    offer(1, 1, 50, [("Bisana", 9)]),
+    offer(2, 2, 50, [("Bisana", 2)]),
+    offer(3, 100, 50, [("Bisana", 9)]),
+  ]
+
+  with_folder(tended(Planting { zone: :gaps, to_year: 1, replant: true }, offers), () => {
+    expect run_command("sheet p tend --year 3").stdout
+      == sheet_heading + "plant,2,2,7.5,7.5,,Bisana\nplant,2,5,22.5,7.5,,Bisana\n"
+  })
+}
+
 test "needs counts replacements as planted, and ends with the new planting" with scenarios {
   planting = Planting { zone: :gaps, to_year: 2, heirs_per_old_tree: 9, replant: true }
   with_folder(tended(planting, bisanas_then(3, plenty), "Bisana,37,7,2,50\n"), () => {

@@ -78,3 +78,40 @@ test "a printed sheet lists just what the printed books pay for" with scenarios 
     }
   })
 }
+
+test "the edge is planted before its wall is begun, pasture included" with scenarios {
+  plan = Plan {
+    name: "edge",
+    wall: Walling { setback_m: 5, from_year: 2 },
+    planting: Planting { zone: :edge },
+  }
+
+  folder = Folder {
+    site_txt: ".......\n..fff..\n==Efff.\n..fffx.\n.......\n",
+    species_csv: samples.species_header + "Weira,2,150,1,1,10000,0,0,0,100,90\n",
+    trees_csv: trees_header + "Weira,17,7,8,100\n",
+    parish_json: quiet_json([offer(1, 1, 50, [("Weira", 40)])], [plan]),
+  }
+
+  with_folder(folder, () => {
+    expect run_command("sheet p edge").stdout == """
+      job,line,column,east_m,south_m,side,species
+      plant,1,3,12.5,2.5,,Weira
+      plant,1,4,17.5,2.5,,Weira
+      plant,1,5,22.5,2.5,,Weira
+      plant,2,2,7.5,7.5,,Weira
+      plant,2,5,22.5,7.5,,Weira
+      plant,2,6,27.5,7.5,,Weira
+      plant,3,5,22.5,12.5,,Weira
+      plant,3,6,27.5,12.5,,Weira
+      plant,3,7,32.5,12.5,,Weira
+      plant,4,2,7.5,17.5,,Weira
+      plant,4,4,17.5,17.5,,Weira
+      plant,4,5,22.5,17.5,,Weira
+      plant,5,3,12.5,22.5,,Weira
+      plant,5,4,17.5,22.5,,Weira
+      plant,5,5,22.5,22.5,,Weira
+
+      """
+  })
+}
