@@ -2,8 +2,9 @@ import ./canopy
 import ./grid { Square }
 import ./openings { open_study, stretches_of }
 import ./parish { Offer, Plan, Planting, Walling, Workdays, Zone }
+import ./planting_model { each_year, modelled }
+import ./random_parishes { planting_study, replanting_study }
 import ./samples { bisana, small_study, tree, weira }
-import ./targets { each_year, modelled, replanting_study, target_study }
 import ./wall { Line }
 
 fn records(sample: Study, plan: Plan, luck: Luck) -> List<Record> {
@@ -279,7 +280,7 @@ test "the share of dry years is the parish's" {
 
 test "in any parish, planting to a target agrees with a slow model" (seed: Int) {
   set_time_limit(120s)
-  sample = target_study(seed)
+  sample = planting_study(seed)
   each_year(sample, Luck { seed, run: 1 }, (before, losses, record) => {
     expect record.work.planted == modelled(sample, before, losses, record).planted
   })
@@ -308,8 +309,7 @@ test "in any parish, no species is planted past its target, or where shade could
   var planted = 0, reached = 0
   replant = each(false, true)
   for seed in 0..100 {
-    var sample = target_study(seed)
-    if edit sample.parish.plans[0].planting is some(wish) { wish.replant = replant }
+    sample = planting_study(seed, replant: replant)
     per_old_tree = sample.parish.plans[0].planting?.heirs_per_old_tree else panic("it has a target")
     each_year(sample, Luck { seed, run: 1 }, (before, _, record) => {
       after = before + record.work.planted

@@ -1,5 +1,5 @@
+import ./random_parishes { planting_study, replanting_study }
 import ./samples
-import ./targets { replanting_study, target_study }
 
 const compass = [("north", 0, -1), ("east", 1, 0), ("south", 0, 1), ("west", -1, 0)]
 
@@ -43,12 +43,15 @@ test "in any parish, a sheet has the walling, planting and watering that were do
   var listed = Map<Text, Int>()
   replant = each(false, true)
   for seed in 0..60 {
-    var sample = if replant { replanting_study(seed) } else { target_study(seed) }
+    may_have_target = seed % 3 != 0
+    var sample = if replant {
+      replanting_study(seed, may_have_target)
+    } else {
+      planting_study(seed, may_have_target)
+    }
+
     does_last = seed % 2 == 0
     sample.parish.wall_life_years = if does_last { Int.max_value() } else { 1 }
-    if seed % 3 == 0 and edit sample.parish.plans[0].planting is some(wish) {
-      wish.heirs_per_old_tree = none
-    }
 
     (layout, luck) = (Layout.new(sample, sample.parish.plans[0]), Luck { seed, run: 2 })
     var trees = sample.survey, standing = List<Side>()

@@ -1,4 +1,5 @@
-import ./targets { Model, each_year, modelled, target_study }
+import ./planting_model { Model, each_year, modelled }
+import ./random_parishes { planting_study }
 
 // Each reason is looked for in turn, so a shortfall with no reason is caught too.
 fn modelled_lack(model: Model, id: Int) -> Text {
@@ -14,8 +15,7 @@ test "in any parish, the needs are those of a slow model" {
   var lacks = Map<Text, Int>()
   replant = each(false, true)
   for seed in 0..100 {
-    var sample = target_study(seed)
-    if edit sample.parish.plans[0].planting is some(wish) { wish.replant = replant }
+    sample = planting_study(seed, replant: replant)
     luck = Luck { seed, run: 2 }
     var expected = "year,species,target,heirs,planted,short,lacks\n"
     each_year(sample, luck, (before, losses, record) => {

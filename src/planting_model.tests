@@ -1,73 +1,13 @@
-// A slow model of planting, and parishes that plant to a target or replant, for several modules'
-// tests.
-import random
+// A slow model of all planting, with or without a target or replanting, for several modules' tests.
+// It's made for the parishes in random_parishes.tests.
 import ./canopy
 import ./forest { Luck, Record }
 import ./grid { Square }
-import ./parish { Offer, Plan, Planting, Walling, Workdays }
-import ./samples { site_of, small_study, tree, weira }
+import ./parish { Offer, Planting }
 import ./planting
-import ./species { Species }
-import ./stand { Origin, Tree }
+import ./stand { Tree }
 import ./study { Study }
 import ./work { Layout }
-
-// A random parish with four species, whose only plan plants to a target, and ends by year 30.
-pub fn target_study(seed: Int) -> Study {
-  var rng = random.new(seed), sample = small_study()
-  rows = List.filled_by(6, _ => List.filled_by(7, _ => "ffffff.+"[rng.below(8)]).utf8_lossy())
-  sample.site = site_of("===Efff\n" + rows.join("\n"))
-  sample.species = List.filled_by(4, id => Species {
-    ..sample.species[id % 2],
-    name: "species {id}",
-    light_need: [0.0, 30.0, 50.0, 90.0, 100.0][rng.below(5)],
-  })
-
-  sample.survey = [tree(weira, 0, 0, 12.0, :surveyed_old)]
-  for _ in 0..rng.below(16) {
-    height_m = [1.9, 2.0, 9.0, 14.0, 19.0][rng.below(5)]
-    origin: Origin = if height_m >= 8.0 { :surveyed_old } else { :surveyed_young }
-    sample.survey.push(tree(rng.below(4), rng.below(7), rng.below(7), height_m, origin))
-  }
-
-  sample.parish.grazing_percent = F64(rng.below(60))
-  sample.parish.offers = List.filled_by(5, at => Offer {
-    from_year: 5 * at + 1,
-    to_year: 5 * at + 5,
-    workdays: Workdays([1, 3, 20, 99][rng.below(4)]),
-    seedlings: Map.of(sample.species, species => (species.name, [0, 1, 3, 40][rng.below(4)])),
-  })
-
-  listed = sample.species.map(species => species.name).filter(_ => rng.chance(0.7))
-  planting = Planting {
-    zone: if rng.chance(0.5) { :gaps } else { :edge },
-    species: if rng.chance(0.5) { listed } else { none },
-    from_year: 1 + rng.below(3),
-    to_year: 20 + rng.below(11),
-    watering_years: rng.below(3),
-    heirs_per_old_tree: [1, 2, 3, 7, 100][rng.below(5)],
-  }
-
-  wall: Walling? = if rng.chance(0.5) { Walling { setback_m: rng.below(8) } } else { none }
-  sample.parish.plans = [Plan { name: "any", wall, planting }]
-  sample
-}
-
-// The same parish, but its plan replants, may have no target, and stops new planting sooner.
-pub fn replanting_study(seed: Int) -> Study {
-  var rng = random.stream(seed, 1), sample = target_study(seed)
-
-  // Crowns have to close quickly for a square to be planted and then lose its light.
-  if rng.chance(0.3) {
-    for edit species in sample.species[..2] { species.growth_cm = 400.0 }
-  }
-
-  edit wish = sample.parish.plans[0].planting else panic("the plan plants")
-  wish.replant = true
-  wish.to_year = 3 + rng.below(20)
-  if rng.chance(0.4) { wish.heirs_per_old_tree = none }
-  sample
-}
 
 // Passes on the record of each of the first 32 years, with the trees that the year began with and
 // the losses of the year before. Those are found from the squares that planted trees have left.
