@@ -5,7 +5,7 @@ import ./parish { Offer, Plan, Planting, Walling, Workdays, Zone }
 import ./planting_model { each_year, modelled }
 import ./random_parishes { planting_study, replanting_study }
 import ./samples { bisana, small_study, tree, weira }
-import ./wall { Line }
+import ./walks { patch_of }
 
 fn records(sample: Study, plan: Plan, luck: Luck) -> List<Record> {
   var all = List<Record>()
@@ -191,20 +191,6 @@ test "each 5 m of an opening past 20 m shelters as a missing section does" {
   expect grazing(sample, layout, wall).at(Square { column: 5, row: 5 }).to_fixed(3) == expected
 }
 
-// The squares that can be walked to from `start` without crossing the line, even at a gate.
-fn patch_of(line: Line, start: Square) -> Set<Square> {
-  var seen = Set<Square>(), waiting: List<Square> = [start]
-  while waiting.pop() is some(here) {
-    if not seen.add(here) { continue }
-    for next in here.neighbours() {
-      side = Side { inside: here, outside: next }
-      if not line.sections.has(side) and not line.gates.has(side) { waiting.push(next) }
-    }
-  }
-
-  seen
-}
-
 // Builds a wall at a random setback and lets it crumble a little, and checks each square's grazing.
 fn check_shelter(sample: Study, edit rng: Rng) {
   layout = Layout.new(sample, Plan { name: "any", wall: Walling { setback_m: rng.below(8) } })
@@ -216,7 +202,12 @@ fn check_shelter(sample: Study, edit rng: Rng) {
   stretches = stretches_of(line)
   risks = grazing(sample, layout, wall)
   for square in risks.squares() {
-    patch = if line.encloses.at(square) { patch_of(line, square) } else { Set<Square>() }
+    patch = if line.encloses.at(square) {
+      patch_of(sample.site, line, square)
+    } else {
+      Set<Square>()
+    }
+
     var sections = 0.0, standing = 0.0
     for at, side in line.sections {
       if patch.has(side.inside) { sections += 1.0 }
@@ -256,7 +247,7 @@ test "on any map, a finished wall shelters less than a whole one just where it's
     risks = grazing(sample, layout, wall)
     stretches = stretches_of(line)
     for gates in stretches {
-      patch = patch_of(line, gates[0].inside)
+      patch = patch_of(sample.site, line, gates[0].inside)
       if stretches.any(other => patch.has(other[0].inside) and other.size > 4) {
         expect patch.all(square => risks.at(square) > 0.0761)
         open += 1

@@ -1,5 +1,6 @@
 import ./samples { drawn_site, site_of }
 import ./site { Ground }
+import ./walks { any_ground, is_way_off_map, patch_of, public_ground, walk_from }
 
 const churchyard = """
   ....=....
@@ -119,25 +120,6 @@ test "a strip joins two groves only if it's at most three times as long as it's 
   }
 }
 
-// Walks in from beyond the map without crossing a section, by any route that keeps to the paths.
-fn can_walk_to(site: Site, line: Line, goal: Square) -> Bool {
-  var seen = Set.of([goal]), waiting: List<Square> = [goal]
-  while waiting.pop() is some(here) {
-    if site.ground(here) is none { return true }
-    for next in here.neighbours() {
-      is_walled = line.sections.has(Side { inside: here, outside: next })
-        or line.sections.has(Side { inside: next, outside: here })
-      if is_walled or seen.has(next) { continue }
-      if site.ground(next) is none | some(:path | :gathering) {
-        seen.add(next)
-        waiting.push(next)
-      }
-    }
-  }
-
-  false
-}
-
 // Visits those of 6,000 random maps that can be read, each with a wall at a random setback. The
 // later half have little forest, so that it's in patches, with entrances standing back from them.
 fn each_random_line(visit: fn(Site, Line)) {
@@ -163,7 +145,8 @@ test "on any map, every entrance can still be walked to" {
   each_random_line((land, line) => {
     for square in squares_of(land, :forest) { expect line.encloses.at(square) }
     for square in squares_of(land, :entrance) {
-      expect can_walk_to(land, line, square)
+      paths = walk_from(land, square, line.sections, "=G")
+      expect paths.any(at => is_way_off_map(land, at, line.sections))
       entrances += 1
     }
   })
@@ -171,29 +154,12 @@ test "on any map, every entrance can still be walked to" {
   expect entrances > 1000
 }
 
-// The squares of the map that can be walked to from `start`, without crossing any of `barriers`.
-fn walk_from(site: Site, start: Square, barriers: [Side], grounds: Str) -> Set<Square> {
-  var seen = Set.of([start]), waiting: List<Square> = [start]
-  while waiting.pop() is some(here) {
-    for next in here.neighbours() {
-      ground = site.ground(next) else continue
-      is_barred = barriers.has(Side { inside: here, outside: next })
-        or barriers.has(Side { inside: next, outside: here })
-      if is_barred or seen.has(next) or not grounds.contains("{ground.symbol}") { continue }
-      seen.add(next)
-      waiting.push(next)
-    }
-  }
-
-  seen
-}
-
 test "on any map, the ways on from an entrance to the church and the graves stay open" {
   var churches = 0
   each_random_line((land, line) => {
     for entrance in squares_of(land, :entrance) {
-      before = walk_from(land, entrance, [], "=EG+C")
-      expect walk_from(land, entrance, line.sections, "=EG+C") == before
+      before = walk_from(land, entrance, [], public_ground)
+      expect walk_from(land, entrance, line.sections, public_ground) == before
       churches += before.count(square => land.ground(square) == :church)
     }
   })
@@ -209,7 +175,7 @@ test "on any map, a path can be followed past a corner, unless forest is on both
         lower = upper.moved(east, 1)
         beside = [upper.moved(east, 0), upper.moved(0, 1)]
         if land.ground(lower) != :path or beside.all(at => land.ground(at) == :forest) { continue }
-        expect walk_from(land, upper, line.sections, "=EG+C").has(lower)
+        expect walk_from(land, upper, line.sections, public_ground).has(lower)
         corners += 1
       }
     }
@@ -305,17 +271,12 @@ test "on any map, every entrance still leads inside the wall" {
   var outside = 0
   each_random_line((land, line) => {
     for entrance in squares_of(land, :entrance) {
-      expect walk_from(land, entrance, line.sections, "f.x=EG+C").any(at => line.encloses.at(at))
+      expect walk_from(land, entrance, line.sections, any_ground).any(at => line.encloses.at(at))
       if not line.encloses.at(entrance) { outside += 1 }
     }
   })
 
   expect outside > 100
-}
-
-// The squares that are inside the same stretch of wall as `inside`.
-fn patch_of(site: Site, line: Line, inside: Square) -> Set<Square> {
-  walk_from(site, inside, line.sections + line.gates, "f.x=EG+C")
 }
 
 // How many steps it takes to each square, from the nearest of `starts`.
@@ -417,12 +378,8 @@ test "on any map, the wall shuts nothing in" {
   each_random_line((land, line) => {
     var reached = Set<Square>()
     for inside in land.map.squares() {
-      is_open = inside.neighbours().any(outside => {
-        land.ground(outside) is none and not line.sections.has(Side { inside, outside })
-      })
-
-      if is_open and not reached.has(inside) {
-        reached.add_all(walk_from(land, inside, line.sections, "f.x=EG+C"))
+      if is_way_off_map(land, inside, line.sections) and not reached.has(inside) {
+        reached.add_all(walk_from(land, inside, line.sections, any_ground))
       }
     }
 
