@@ -34,14 +34,33 @@ pub fn site_of(map: Str) -> Site {
   site.read(map) catch _ { panic("the sample is valid") }
 }
 
-// Reads a random map, which is drawn again for as long as a path on it steps from corner to corner.
+// Reads a random map, which is drawn again for as long as it's refused and has a corner-to-corner
+// step. A map that's wrongly accepted with one is kept, so that the tests of walls meet it.
 pub fn drawn_site(draw: fn() -> Text) -> Site {
   loop {
-    return site.read(draw()) catch mistake {
-      if mistake.message.ends_with("Join the path side to side") { continue }
+    map = draw()
+    return site.read(map) catch mistake {
+      if has_corner_step(map.lines()) { continue }
       fail mistake
     }
   }
+}
+
+// Whether two squares of path touch at a corner, past open ground and with no public ground beside.
+fn has_corner_step(lines: [Str]) -> Bool {
+  for row in 1..lines.size {
+    for column in 1..lines[row].size {
+      (upper, lower) = (lines[row - 1][column - 1..column + 1], lines[row][column - 1..column + 1])
+      (falling, rising) = (upper[..1] + lower[1..], lower[..1] + upper[1..])
+      for (step, beside) in [(falling, rising), (rising, falling)] {
+        if step == "==" and beside != "ff" and beside.trim_chars(ascii_set("f.x")) == "" {
+          return true
+        }
+      }
+    }
+  }
+
+  false
 }
 
 // An old weira on every square of forest.
