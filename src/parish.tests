@@ -115,7 +115,7 @@ test "any other target is a mistake" {
     .starts_with(`"plans[0].planting.heirs_per_old_tree": `)
 }
 
-test "the fields that could be null before there were targets still can be" {
+test "a wall, a planting or its species may be null, though a target can't" {
   expect mistake_in("", `{"name": "a", "wall": null, "planting": null}`) == "none"
   expect mistake_in("", `{"name": "a", "planting": {"zone": "gaps", "species": null}}`) == "none"
 }

@@ -78,22 +78,20 @@ done
 # Warka is lost because none is offered.
 test "$("$PROGRAM" needs "$example" wall-heirs | grep -c '^[0-9]*,Warka,9,.*,seedlings$')" = 100
 
-# A plan with no target fares as it did before there were targets. These are the checksums of its
-# books and its last map from then.
-check_unchanged() {
+# The same seed gives the same results from one version to the next. These are the checksums of each
+# plan's books and its last map. Only a change to the model or the example should alter them.
+check_checksum() {
   for command in ledger work map; do "$PROGRAM" "$command" "$example" "$1"; done > "printed-$1"
   test "$(cksum < "printed-$1")" = "$2"
 }
 
-check_unchanged no-action '2467903558 30899'
-check_unchanged plant '702136880 31603'
-check_unchanged wall '1007572951 32581'
-check_unchanged wall-plant '313849275 33048'
-check_unchanged wall-plant-water '2877443012 33185'
-check_unchanged wide-wall '447462755 33525'
-
-# None of those plans replants. Nor does the one with a target, which fares as it did before any could.
-check_unchanged wall-heirs '1203985344 32994'
+check_checksum no-action '2467903558 30899'
+check_checksum plant '702136880 31603'
+check_checksum wall '1007572951 32581'
+check_checksum wall-plant '313849275 33048'
+check_checksum wall-plant-water '2877443012 33185'
+check_checksum wide-wall '447462755 33525'
+check_checksum wall-heirs '1203985344 32994'
 test "$("$PROGRAM" needs "$example" wall-heirs | cksum)" = '3410313528 20647'
 
 mkdir large
