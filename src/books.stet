@@ -9,39 +9,39 @@ import ./work { Layout }
 
 // A row for each species in each year.
 pub fn ledger(study: Study, layout: Layout, luck: Luck) -> Text {
-  var sheet = csv.Writer.for_people(',', line_ending: :lf)
-  for name in ["year", "species", "start", "seeded", "planted"] { sheet.write_cell(name) }
-  for cause in Cause.all { sheet.write_cell("died_{cause.name}") }
-  sheet.write_cell("end")
-  sheet.end_row()
+  var output = csv.Writer.for_people(',', line_ending: :lf)
+  for name in ["year", "species", "start", "seeded", "planted"] { output.write_cell(name) }
+  for cause in Cause.all { output.write_cell("died_{cause.name}") }
+  output.write_cell("end")
+  output.end_row()
 
   _ = forest.grow(study, layout, luck, last_year, (_, record) => {
     for id, account in record.accounts {
-      sheet.write_cell("{record.year}")
-      sheet.write_cell(study.species[id].name)
+      output.write_cell("{record.year}")
+      output.write_cell(study.species[id].name)
       for count in [account.opening, account.seeded, account.planted] {
-        sheet.write_cell("{count}")
+        output.write_cell("{count}")
       }
 
-      for cause in Cause.all { sheet.write_cell("{account.died_of(cause)}") }
-      sheet.write_cell("{account.closing()}")
-      sheet.end_row()
+      for cause in Cause.all { output.write_cell("{account.died_of(cause)}") }
+      output.write_cell("{account.closing()}")
+      output.end_row()
     }
   })
 
-  sheet.take_text()
+  output.take_text()
 }
 
 // A row for each year's work, beside what was offered.
 pub fn work_diary(study: Study, layout: Layout, luck: Luck) -> Text {
-  var sheet = csv.Writer.for_people(',', line_ending: :lf)
-  sheet.write_row([
+  var output = csv.Writer.for_people(',', line_ending: :lf)
+  output.write_row([
     "year", "weather", "wall_built_m", "wall_missing_m", "watered", "planted", "workdays",
     "workdays_offered",
   ])
 
   _ = forest.grow(study, layout, luck, last_year, (grown, record) => {
-    sheet.write_row([
+    output.write_row([
       "{record.year}",
       if record.is_dry { "dry" } else { "normal" },
       "{record.work.wall_sections * square_metres}",
@@ -53,5 +53,5 @@ pub fn work_diary(study: Study, layout: Layout, luck: Luck) -> Text {
     ])
   })
 
-  sheet.take_text()
+  output.take_text()
 }

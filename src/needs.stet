@@ -15,8 +15,8 @@ pub fn year_by_year(study: Study, layout: Layout, luck: Luck) -> Text {
   wish = layout.plan.planting else fail no_target(layout)
   targets = heirs.targets(study, wish.heirs_per_old_tree else fail no_target(layout))
 
-  var sheet = csv.Writer.for_people(',', line_ending: :lf)
-  sheet.write_row(["year", "species", "target", "heirs", "planted", "short", "lacks"])
+  var output = csv.Writer.for_people(',', line_ending: :lf)
+  output.write_row(["year", "species", "target", "heirs", "planted", "short", "lacks"])
 
   var opening_heirs = heirs.count(study, study.survey)
   _ = forest.grow(study, layout, luck, wish.to_year, (grown, record) => {
@@ -24,7 +24,7 @@ pub fn year_by_year(study: Study, layout: Layout, luck: Luck) -> Text {
       if record.year < wish.from_year or targets[id] == 0 or not wish.includes(species) { continue }
       planted = record.accounts[id].planted
       short = max(targets[id] - opening_heirs[id] - planted, 0)
-      sheet.write_row([
+      output.write_row([
         "{record.year}",
         species.name,
         "{targets[id]}",
@@ -38,7 +38,7 @@ pub fn year_by_year(study: Study, layout: Layout, luck: Luck) -> Text {
     opening_heirs = heirs.count(study, grown.stand.trees)
   })
 
-  sheet.take_text()
+  output.take_text()
 }
 
 fn no_target(layout: Layout) -> Mistake {

@@ -14,8 +14,8 @@ pub data Run {
   luck: Luck,
   successors: List<Int>,  // for each species
   // The number of old trees for which there's a successor of the same species. A glut of one
-  // species can't hide the loss of another.
-  replaced: Int,
+  // species can't hide the lack of another.
+  old_replaced: Int,
   canopy_ha: F64,
   planted: Int,
   workdays: Workdays,
@@ -24,7 +24,7 @@ pub data Run {
 pub data Outcome { layout: Layout, runs: List<Run> }
 
 // A species, and the number of runs in which it had no successor.
-pub data Loss { species: SpeciesId, runs: Int }
+pub data Unrenewed { species: SpeciesId, runs: Int }
 
 // The plan that replaces most of the old trees comes first, or in a tie, the one with less work.
 pub fn compare(study: Study, seed: Int, runs: RunNumber) -> List<Outcome> {
@@ -52,7 +52,7 @@ pub fn compare(study: Study, seed: Int, runs: RunNumber) -> List<Outcome> {
 }
 
 spec fn is_better(one: Outcome, other: Outcome) -> Bool {
-  gain = one.runs.sum(run => run.replaced) - other.runs.sum(run => run.replaced)
+  gain = one.runs.sum(run => run.old_replaced) - other.runs.sum(run => run.old_replaced)
   extra_work = one.runs.sum(run => run.workdays.units) - other.runs.sum(run => run.workdays.units)
   gain > 0 or (gain == 0 and extra_work < 0)
 }
@@ -60,7 +60,7 @@ spec fn is_better(one: Outcome, other: Outcome) -> Bool {
 // This adds up whole numbers, since the rounding in a sum of shares would break ties at random.
 fn best_first(outcomes: [Outcome]) -> List<Outcome> {
   outcomes.sorted_by(outcome => {
-    (-outcome.runs.sum(run => run.replaced), outcome.runs.sum(run => run.workdays.units))
+    (-outcome.runs.sum(run => run.old_replaced), outcome.runs.sum(run => run.workdays.units))
   })
 }
 
@@ -83,7 +83,7 @@ fn run(study: Study, layout: Layout, luck: Luck) -> Run {
   }
 
   // An old tree is replaced only by a successor of its own species, one for one.
-  claim result.replaced == range_list(0, study.species.size).sum(id => {
+  claim result.old_replaced == range_list(0, study.species.size).sum(id => {
     min(
       study.survey.count(tree => tree.species == id and tree.origin is :surveyed_old),
       result.successors[id],
@@ -95,7 +95,7 @@ fn run(study: Study, layout: Layout, luck: Luck) -> Run {
   Run {
     luck,
     successors,
-    replaced: count_replaced(study.count_old(), successors),
+    old_replaced: count_replaced(study.count_old(), successors),
     canopy_ha: canopy_hectares(study, grown.stand.trees),
     planted: grown.planted,
     workdays: grown.workdays,
@@ -133,12 +133,12 @@ pub fn canopy_hectares(study: Study, trees: [Tree]) -> F64 {
 pub fn Outcome.mean(self, measure: fn(Run) -> F64) -> F64 { @runs.sum(measure) / F64(@runs.size) }
 
 // The runs from worst to best.
-pub fn Outcome.ranked_runs(self) -> List<Run> { @runs.sorted_by(run => run.replaced) }
+pub fn Outcome.ranked_runs(self) -> List<Run> { @runs.sorted_by(run => run.old_replaced) }
 
 // No more than half of the runs did worse than this, and no more than half did better.
 pub spec fn is_typical(run: Run, runs: [Run]) -> Bool {
-  2 * runs.count(other => other.replaced < run.replaced) <= runs.size
-    and 2 * runs.count(other => other.replaced > run.replaced) <= runs.size
+  2 * runs.count(other => other.old_replaced < run.old_replaced) <= runs.size
+    and 2 * runs.count(other => other.old_replaced > run.old_replaced) <= runs.size
 }
 
 // The middle run, or the worse of the two middle ones.
@@ -151,30 +151,30 @@ pub fn Outcome.typical_run(self) -> Run {
   ranked[middle]
 }
 
-// The species that were left without a successor in any run, the surest losses first. One that
+// The species that were left without a successor in any run, the most frequent first. One that
 // wasn't surveyed counts only if the plan is to plant it, which a plan with a target never is.
-pub fn Outcome.losses(self, study: Study) -> List<Loss> {
+pub fn Outcome.unrenewed(self, study: Study) -> List<Unrenewed> {
   claim every id in 0..study.species.size {
-    result.any(loss => loss.species == id)
+    result.any(named => named.species == id)
       == ((study.survey.any(tree => tree.species == id)
           or (@layout.plan.planting?.heirs_per_old_tree is none
             and study.parish.supplies(@layout.plan, study.species[id])))
         and @runs.any(run => run.successors[id] == 0))
   }
 
-  claim every loss in result {
-    loss.runs == @runs.count(run => run.successors[loss.species] == 0)
+  claim every named in result {
+    named.runs == @runs.count(run => run.successors[named.species] == 0)
   }
 
   has_target = @layout.plan.planting?.heirs_per_old_tree is not none
   List
     .filled_by(study.species.size, species => {
-      Loss { species, runs: @runs.count(run => run.successors[species] == 0) }
+      Unrenewed { species, runs: @runs.count(run => run.successors[species] == 0) }
     })
-    .filter(loss => {
-      is_surveyed = study.survey.any(tree => tree.species == loss.species)
-      is_supplied = study.parish.supplies(@layout.plan, study.species[loss.species])
-      loss.runs > 0 and (is_surveyed or (is_supplied and not has_target))
+    .filter(named => {
+      is_surveyed = study.survey.any(tree => tree.species == named.species)
+      is_supplied = study.parish.supplies(@layout.plan, study.species[named.species])
+      named.runs > 0 and (is_surveyed or (is_supplied and not has_target))
     })
-    .sorted_by(loss => -loss.runs)
+    .sorted_by(named => -named.runs)
 }

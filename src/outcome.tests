@@ -5,7 +5,7 @@ fn outcome_of(name: Str, replaced: [Int], workdays: Int) -> Outcome {
   runs = List.filled_by(replaced.size, at => Run {
     luck: Luck { seed: 1, run: u32(at + 1) },
     successors: [replaced[at], 0],
-    replaced: replaced[at],
+    old_replaced: replaced[at],
     canopy_ha: 0.0,
     planted: 0,
     workdays: Workdays(workdays),
@@ -51,11 +51,11 @@ test "a surveyed species is named if any run leaves it without a successor" {
   sample.species.push(Species { ..sample.species[0], name: "never seen" })
   var outcome = copy compare(sample, 1, 3)[0]
   for edit run in outcome.runs { run.successors = [2, 0, 0] }
-  expect outcome.losses(sample) == [Loss { species: bisana, runs: 3 }]
+  expect outcome.unrenewed(sample) == [Unrenewed { species: bisana, runs: 3 }]
 
   outcome.runs[1].successors[weira] = 0
-  expect outcome.losses(sample)
-    == [Loss { species: bisana, runs: 3 }, Loss { species: weira, runs: 1 }]
+  expect outcome.unrenewed(sample)
+    == [Unrenewed { species: bisana, runs: 3 }, Unrenewed { species: weira, runs: 1 }]
 }
 
 // As shares of ten old trees, 0.1 + 0.2 comes to a little more than 0.3 + 0.
@@ -74,26 +74,27 @@ test "under heavy grazing, a wall is best, and planting without one is wasted wo
   sample.species[bisana].palatability = 100.0  // So that no luck saves one without a wall.
   outcomes = compare(sample, 1, 10)
   expect outcomes.map(outcome => outcome.layout.plan.name) == ["all", "no-action", "plant"]
-  expect outcomes[1].runs.sum(run => run.replaced) == outcomes[2].runs.sum(run => run.replaced)
-  expect outcomes[0].losses(sample).is_empty()
-  expect outcomes[1].losses(sample)[0].species == weira
+  expect outcomes[1].runs.sum(run => run.old_replaced)
+    == outcomes[2].runs.sum(run => run.old_replaced)
+  expect outcomes[0].unrenewed(sample).is_empty()
+  expect outcomes[1].unrenewed(sample)[0].species == weira
 }
 
 test "under heavy grazing, only a species that livestock avoid can last without a wall" {
   outcomes = compare(small_study(), 1, 10)
-  expect outcomes[0].layout.plan.name == "all" and outcomes[0].losses(small_study()).is_empty()
+  expect outcomes[0].layout.plan.name == "all" and outcomes[0].unrenewed(small_study()).is_empty()
   for unwalled in outcomes[1..] {
-    expect unwalled.losses(small_study())[0] == Loss { species: weira, runs: 10 }
+    expect unwalled.unrenewed(small_study())[0] == Unrenewed { species: weira, runs: 10 }
     expect unwalled.runs.any(run => run.successors[bisana] > 0)
   }
 }
 
-test "a species that neither seeds nor is planted is lost in every run" {
+test "a species that neither seeds nor is planted is named for every run" {
   var sample = small_study()
   sample.species[weira].seedlings = 0.0
   sample.parish.offers = []
   for outcome in compare(sample, 1, 4) {
-    expect outcome.losses(sample)[0] == Loss { species: weira, runs: 4 }
+    expect outcome.unrenewed(sample)[0] == Unrenewed { species: weira, runs: 4 }
   }
 }
 
@@ -106,7 +107,7 @@ test "a species that a plan brings in, and whose seedlings all die, is named" {
   ]
   outcome = copy compare(sample, 1, 2)[0]
   expect outcome.runs.all(run => run.planted == 80 and run.successors[2] == 0)
-  expect outcome.losses(sample).has(Loss { species: 2, runs: 2 })
+  expect outcome.unrenewed(sample).has(Unrenewed { species: 2, runs: 2 })
 }
 
 test "a plan with a target names a species with no old trees only if it was surveyed" {
@@ -120,7 +121,7 @@ test "a plan with a target names a species with no old trees only if it was surv
   sample.parish.plans = [Plan { name: "heirs", planting }]
   outcome = copy compare(sample, 1, 2)[0]
   expect outcome.runs.all(run => run.planted == 0 and run.successors[2] == 0)
-  expect outcome.losses(sample).any(loss => loss.species == 2) == is_surveyed
+  expect outcome.unrenewed(sample).any(named => named.species == 2) == is_surveyed
 }
 
 type Early = Int where 1 <= it <= 4
@@ -154,7 +155,7 @@ test "any species that lived in a run and left no successor is named, and no oth
     })
 
     for id in 0..3 {
-      expect outcome.losses(sample).any(loss => loss.species == id)
+      expect outcome.unrenewed(sample).any(named => named.species == id)
         == (lived[id] and outcome.runs[0].successors[id] == 0)
     }
   }

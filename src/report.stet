@@ -65,8 +65,8 @@ fn plan_section(study: Study, judged: Outcome) -> Html {
 
   """
     <section><h2>Plan: {judged.layout.plan.name}</h2>
-    <p>It replaces {summary.replaced(study, judged)} of the old trees. {wall}The maps show run {luck.run}, a typical one.</p>{warning}
-    <p><b>Species with no successors, and in how many runs:</b> {summary.losses(study, judged)}</p>
+    <p>It replaces {summary.share_replaced(study, judged)} of the old trees. {wall}The maps show run {luck.run}, a typical one.</p>{warning}
+    <p><b>Species with no successors, and in how many runs:</b> {summary.unrenewed(study, judged)}</p>
     <div class="maps">{maps}</div></section>
     """
 }

@@ -6,7 +6,7 @@ test "a plan's maps are of its middle run, which the page names" {
   sample = small_study()
   (replaced, middle) = each(([2, 4, 0, 3, 1], 1), ([0, 4, 3, 1, 2], 5), ([4, 0, 1, 3], 3))
   var judged = copy outcome.compare(sample, 9, u32(replaced.size))[0]
-  for at, count in replaced { judged.runs[at].replaced = count }
+  for at, count in replaced { judged.runs[at].old_replaced = count }
 
   page = plan_section(sample, judged).into_text()
   expect page.contains("It replaces 50% of the old trees.")
@@ -18,7 +18,7 @@ test "a plan's maps are of its middle run, which the page names" {
   }
 }
 
-test "each plan's section names the species that it loses, and the tables are whole" {
+test "each plan's section names the species with no successors, and the tables are whole" {
   sample = small_study()
   var outcomes = outcome.compare(sample, 1, 2)
   for edit judged in outcomes {

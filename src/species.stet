@@ -1,7 +1,7 @@
 // What the forester knows about each species, and how a tree of one grows.
 import csv
 import ./mistake { Mistake }
-import ./sheet
+import ./csv_file
 
 pub type Name = Text where not it.is_blank(), "can't be blank"
 pub type Percent = F64 where 0.0 <= it <= 100.0, "must be from 0 to 100"
@@ -40,7 +40,7 @@ pub fn read(text: Str) -> List<Species> {
   }
 
   var all = List<Species>()
-  sheet.each_record<Species>(text, [], (line, species) => {
+  csv_file.each_record<Species>(text, [], (line, species) => {
     if find(all, species.name) is not none {
       fail Mistake.on_line(line, "{species.name} is listed twice")
     }

@@ -1,7 +1,7 @@
 // The comparison of the plans, in words and tables.
 import printf
 import unicode { Align }
-import ./outcome { Loss, Outcome }
+import ./outcome { Unrenewed, Outcome }
 import ./study { Study }
 
 // Rows of cells, of which the first is the header.
@@ -20,10 +20,10 @@ pub fn plans_table(study: Study, outcomes: [Outcome]) -> Table {
     ["Plan", "Old trees replaced", "Worst to best", "Canopy ha", "Planted", "Workdays"],
   ]
   for result in outcomes {
-    shares = result.ranked_runs().map(run => percent_of_old(study, F64(run.replaced)))
+    shares = result.ranked_runs().map(run => percent_of_old(study, F64(run.old_replaced)))
     rows.push([
       result.layout.plan.name,
-      replaced(study, result),
+      share_replaced(study, result),
       "{shares[0]} to {shares[shares.size - 1]}",
       result.mean(run => run.canopy_ha).to_fixed(2),
       result.mean(run => F64(run.planted)).to_fixed(0),
@@ -52,12 +52,12 @@ pub fn successors_table(study: Study, outcomes: [Outcome]) -> Table {
 }
 
 // Names the species that a plan leaves without successors, and says how often.
-pub fn losses(study: Study, result: Outcome) -> Text {
-  named = result.losses(study).map(loss => {
-    "{study.species[loss.species].name} ({loss.runs} of {result.runs.size})"
+pub fn unrenewed(study: Study, result: Outcome) -> Text {
+  names = result.unrenewed(study).map(named => {
+    "{study.species[named.species].name} ({named.runs} of {result.runs.size})"
   })
 
-  if named.is_empty() { "none" } else { named.join(", ") }
+  if names.is_empty() { "none" } else { names.join(", ") }
 }
 
 pub const openings_caption = "Openings too wide for a gate, which let livestock in"
@@ -74,7 +74,7 @@ pub fn for_terminal(study: Study, outcomes: [Outcome]) -> Text {
   var text = "{introduction(study, outcomes)}\n\n{aligned(plans_table(study, outcomes))}\n"
   text.add("{successors_caption}\n{aligned(successors_table(study, outcomes))}\n")
   text.add("Species with no successors, and in how many runs\n")
-  rows: Table = outcomes.map(result => [result.layout.plan.name, losses(study, result)])
+  rows: Table = outcomes.map(result => [result.layout.plan.name, unrenewed(study, result)])
   text.add(unicode.format_table(printable(rows), [:left, :left]))
 
   openings = outcomes.flat_map(result => {
@@ -87,8 +87,8 @@ pub fn for_terminal(study: Study, outcomes: [Outcome]) -> Text {
 }
 
 // The share of the old trees that a plan replaces, on average.
-pub fn replaced(study: Study, result: Outcome) -> Text {
-  percent_of_old(study, result.mean(run => F64(run.replaced)))
+pub fn share_replaced(study: Study, result: Outcome) -> Text {
+  percent_of_old(study, result.mean(run => F64(run.old_replaced)))
 }
 
 fn percent_of_old(study: Study, trees: F64) -> Text {

@@ -10,14 +10,14 @@ fn run_of(successors: [Int], replaced: Int, planted: Int = 0) -> Run {
   Run {
     luck: Luck { seed: 1, run: 1 },
     successors,
-    replaced,
+    old_replaced: replaced,
     canopy_ha: F64(replaced) / 10.0,
     planted,
     workdays: Workdays(3 * planted),
   }
 }
 
-test "the comparison prints each plan's averages, its range and every loss" {
+test "the comparison prints each plan's averages, its range and who has no successors" {
   // The survey has three old weiras and an old bisana. It found only a sapling of the third kind.
   var sample = small_study()
   sample.species.push(Species { ..sample.species[0], name: "tid" })

@@ -2,7 +2,7 @@
 import csv
 import ./grid { Square, square_metres }
 import ./mistake { Mistake }
-import ./sheet
+import ./csv_file
 import ./site { Site }
 import ./species { Metres, Species }
 import ./stand { Tree }
@@ -17,7 +17,7 @@ Row is csv.Csv
 // A tree may stand on any ground, since old trees do grow among graves and beside churches.
 pub fn read(text: Str, site: Site, all_species: [Species]) -> List<Tree> {
   var trees = List<Tree>()
-  sheet.each_record<Row>(text, ["age"], (line, row) => {
+  csv_file.each_record<Row>(text, ["age"], (line, row) => {
     id = species.find(all_species, row.species)
       else fail Mistake.on_line(line, "\"{row.species}\" isn't in species.csv")
     square = square_at(site, row.east_m, row.south_m) else fail off_the_map(line, site)

@@ -75,7 +75,7 @@ for plan in no-action plant wall wall-plant wall-plant-water wall-heirs wide-wal
   check_sheet "$example" "$plan" 4
 done
 
-# Warka is lost because none is offered.
+# Warka stays short of its target because none is offered.
 test "$("$PROGRAM" needs "$example" wall-heirs | grep -c '^[0-9]*,Warka,9,.*,seedlings$')" = 100
 
 # The same seed gives the same results from one version to the next. These are the checksums of each

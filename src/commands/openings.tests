@@ -40,7 +40,7 @@ test "nobody builds, pays for or misses any wall in a wide opening" with scenari
 }
 
 // What compare prints after the species with no successors.
-fn after_the_losses(map: Str) -> Text {
+fn after_the_species(map: Str) -> Text {
   bare(map).write()
   outcome = run_command("compare p --runs 2")
   expect outcome.exit_code == 0 and outcome.stderr == ""
@@ -51,8 +51,8 @@ const openings_heading = "\nOpenings too wide for a gate, which let livestock in
 
 test "compare ends by naming an opening over 20 m, and otherwise adds nothing" with scenarios {
   with_sample(() => {
-    expect after_the_losses(open_to_the_west(4)) == ""
-    expect after_the_losses(open_to_the_west(5))
+    expect after_the_species(open_to_the_west(4)) == ""
+    expect after_the_species(open_to_the_west(5))
       == openings_heading + "wide-wall: 25 m at line 3, column 3\n"
 
     bare(open_to_the_west(6)).write()
@@ -95,11 +95,11 @@ const open_at_both_ends = """
 
 test "an opening goes on round corners, and each of a plan's is named" with scenarios {
   with_sample(() => {
-    expect after_the_losses(open_at_both_ends)
+    expect after_the_species(open_at_both_ends)
       == openings_heading
         + "wide-wall: 35 m at line 2, column 3\n"
         + "wide-wall: 25 m at line 3, column 11\n"
-    expect after_the_losses("...............\n.fffffff.fffff.\n.fGGGGGf.fGGGf.\nGGGGGGGGGGGGGGG")
+    expect after_the_species("...............\n.fffffff.fffff.\n.fGGGGGf.fGGGf.\nGGGGGGGGGGGGGGG")
       == openings_heading
         + "wall: 25 m at line 3, column 3\n"
         + "wide-wall: 55 m at line 3, column 3\nwide-wall: 45 m at line 3, column 11\n"

@@ -10,7 +10,7 @@ fn numbers_in(text: Str) -> List<Int> {
   numbers
 }
 
-test "wherever quotation marks stray, a sheet is refused or has every row that was typed" {
+test "wherever quotation marks stray, a file is refused or has every row that was typed" {
   var rng = random.new(1), accepted = 0
   for _ in 0..5000 {
     ending = ["\n", "\r\n"][rng.below(2)]
@@ -45,5 +45,5 @@ test "a cell with a line break and a comma is named by the line where its row be
     return
   }
 
-  panic("the sheet was read")
+  panic("the file was read")
 }
