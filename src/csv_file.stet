@@ -10,19 +10,11 @@ pub fn each_record<T: csv.Csv + Owned>(
 ) fails Mistake {
   options = csv.RecordOptions { allow_missing: optional_columns, trim_cells: true }
   {
-    // This checks each row first, since `reader` may only say that its length is wrong.
-    var ahead = csv.reader(text, ',')
-    check_next_row(edit ahead)
-    var reader = csv.named_reader(text, ',')
-    for column in optional_columns { check_not_misnamed(column, reader.names) }
-    reader.rename_columns(column_name)
-    loop {
-      check_next_row(edit ahead)
-      if not reader.next() { break }
-
+    var rows = Rows.after_headings(text, optional_columns)
+    while rows.advance() {
       // Spreadsheets save a row that has been cleared as a line of commas.
-      if reader.row.all(cell => cell.is_blank()) { continue }
-      handle(reader.line, reader.decode<T>(options))
+      if rows.named.row.all(cell => cell.is_blank()) { continue }
+      handle(rows.named.line, rows.named.decode<T>(options))
     }
   } catch e {
     fail match e {
@@ -31,6 +23,26 @@ pub fn each_record<T: csv.Csv + Owned>(
       Mistake(mistake) => mistake
     }
   }
+}
+
+// One row of a file, read in two ways. `named` has its cells by column, but refuses a row of the
+// wrong length without showing it all. `whole` has every cell, and so can show why it's wrong.
+type Rows { whole: csv.Reader, named: csv.Reader }
+
+fn Rows.after_headings(text: Str, optional_columns: [Str]) -> Rows {
+  var whole = csv.reader(text, ',')
+  if whole.next() { check_swallows_nothing(whole.row, whole.line) }
+
+  var named = csv.named_reader(text, ',')
+  for column in optional_columns { check_not_misnamed(column, named.names) }
+  named.rename_columns(column_name)
+  Rows { whole, named }
+}
+
+// Moves on to the next row, or returns false if there's none.
+fn Rows.advance(edit self) -> Bool {
+  if @whole.next() { check_swallows_nothing(@whole.row, @whole.line) }
+  @named.next()
 }
 
 fn column_name(heading: Str) -> Text { heading.trim().lower_ascii() }
@@ -50,11 +62,10 @@ fn check_not_misnamed(column: Str, headings: [Text]) {
 }
 
 // Two ditto marks make one cell of all the rows between them.
-fn check_next_row(edit reader: csv.Reader) {
-  if not reader.next() { return }
-  if reader.row.any(cell => cell.has(',') and (cell.has('\n') or cell.has('\r'))) {
+fn check_swallows_nothing(row: [Text], line: Int) {
+  if row.any(cell => cell.has(',') and (cell.has('\n') or cell.has('\r'))) {
     fail Mistake.on_line(
-      reader.line,
+      line,
       "a cell holds both a line break and a comma, so it may have swallowed other rows. "
         + "A stray quotation mark may be the cause",
     )

@@ -47,3 +47,18 @@ test "a cell with a line break and a comma is named by the line where its row be
 
   panic("the file was read")
 }
+
+test "the first mistake in a file is the one that's named" {
+  (bad_number, swallowing) = ("one,\n", "2,\"a,\nb\"\n")
+  (rows, start) = each(
+    (bad_number + swallowing, "line 2: number: "),
+    (swallowing + bad_number, "line 2: a cell holds"),
+  )
+
+  _ = numbers_in("number,notes\n{rows}") catch mistake {
+    expect mistake.message.starts_with(start)
+    return
+  }
+
+  panic("the file was read")
+}
