@@ -59,7 +59,7 @@ fn Forest.step(edit self, study: Study, layout: Layout, year: Year) -> Record {
   claim @workdays.units == old @workdays.units + result.work.workdays.units
 
   // Planting to a target takes no species past it, and gives each seedling the light that it needs.
-  claim if layout.plan.planting?.heirs_per_old_tree is some(per_old_tree) {
+  claim if layout.plan.planting?.heirs_wanted() is some(per_old_tree) {
     is_within_target(study, per_old_tree, old @stand.trees, result.work.planted)
       and every seedling in result.work.planted {
         has_enough_light(

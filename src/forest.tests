@@ -301,7 +301,7 @@ test "in any parish, no species is planted past its target, or where shade could
   replant = each(false, true)
   for seed in 0..100 {
     sample = planting_study(seed, replant: replant)
-    per_old_tree = sample.parish.plans[0].planting?.heirs_per_old_tree else panic("it has a target")
+    per_old_tree = sample.parish.plans[0].planting?.heirs_wanted() else panic("it has a target")
     each_year(sample, Luck { seed, run: 1 }, (before, _, record) => {
       after = before + record.work.planted
       (_, light) = canopy.measure(sample.site, sample.species, after)

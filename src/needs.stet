@@ -13,7 +13,7 @@ type Lack = seedlings | workdays | room
 // A row for each of the plan's species that has old trees, in each of its planting years.
 pub fn year_by_year(study: Study, layout: Layout, luck: Luck) -> Text {
   wish = layout.plan.planting else fail no_target(layout)
-  targets = heirs.targets(study, wish.heirs_per_old_tree else fail no_target(layout))
+  targets = heirs.targets(study, wish.heirs_wanted() else fail no_target(layout))
 
   var output = csv.Writer.for_people(',', line_ending: :lf)
   output.write_row(["year", "species", "target", "heirs", "planted", "short", "lacks"])

@@ -157,7 +157,7 @@ pub fn Outcome.unrenewed(self, study: Study) -> List<Unrenewed> {
   claim every id in 0..study.species.size {
     result.any(named => named.species == id)
       == ((study.survey.any(tree => tree.species == id)
-          or (@layout.plan.planting?.heirs_per_old_tree is none
+          or (@layout.plan.planting?.heirs_wanted() is none
             and study.parish.supplies(@layout.plan, study.species[id])))
         and @runs.any(run => run.successors[id] == 0))
   }
@@ -166,7 +166,7 @@ pub fn Outcome.unrenewed(self, study: Study) -> List<Unrenewed> {
     named.runs == @runs.count(run => run.successors[named.species] == 0)
   }
 
-  has_target = @layout.plan.planting?.heirs_per_old_tree is not none
+  has_target = @layout.plan.planting?.heirs_wanted() is not none
   List
     .filled_by(study.species.size, species => {
       Unrenewed { species, runs: @runs.count(run => run.successors[species] == 0) }

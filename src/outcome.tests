@@ -144,7 +144,8 @@ test "any species that lived in a run and left no successor is named, and no oth
 
   species: List<Text>? = is_listed.map(is_tid => [if is_tid { "tid" } else { "weira" }])
   to_year = from_year + more_years - 1
-  planting = Planting { zone: :gaps, species, from_year, to_year, heirs_per_old_tree }
+  var planting = Planting { zone: :gaps, species, from_year, to_year }
+  if heirs_per_old_tree is some(heirs) { planting.heirs_per_old_tree = heirs }
   sample.parish.plans = [Plan { name: "no-action" }, Plan { name: "any", planting }]
   for outcome in compare(sample, 1, 1) {
     var lived = [false; 3]

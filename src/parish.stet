@@ -42,7 +42,8 @@ pub data Planting {
   from_year: Year = 1,
   to_year: Year = last_year,
   watering_years: Count = 0,
-  heirs_per_old_tree: HeirsPerOldTree? = none,  // none for a plan with no target
+  // The second `?` tells a null, which is refused, from a field that's left out. See heirs_wanted.
+  heirs_per_old_tree: HeirsPerOldTree?? = none,
   replant: Bool = false,  // whether seedlings that die are replaced, even after to_year
 } where from_year <= to_year, "from_year is after to_year"
 
@@ -63,23 +64,24 @@ pub const no_action = "no-action"
 pub fn read(text: Str, all_species: [Species]) -> Parish {
   claim if succeeds { has_no_overlap(result.offers) }
 
-  var parish = decode(text.trim_prefix("\u{feff}")) catch e { fail Mistake { message: "{e}" } }
+  var parish = json.decode_strict<Parish>(text.trim_prefix("\u{feff}")) catch e {
+    fail Mistake { message: "{e}" }
+  }
+
+  check_targets(parish.plans)
   check_offers(parish.offers, all_species)
   parish.plans.insert(0, Plan { name: no_action })
   check_plans(parish.plans, all_species)
   parish
 }
 
-fn decode(text: Str) -> Parish {
-  parish = json.decode_strict<Parish>(text)
-
-  // Decoding takes a null for a field that's left out, but a target can only be a number.
-  document = json.parse(text)
-  for plan in document.at("plans").items() {
-    if plan.at("planting").get("heirs_per_old_tree") is some(target) { _ = target.int() }
+// A target is a number, or is left out. The plans are named by their place in the file.
+fn check_targets(plans: [Plan]) {
+  for at, plan in plans {
+    if plan.planting is some(planting) and planting.heirs_per_old_tree is some(none) {
+      fail Mistake { message: "\"plans[{at}].planting.heirs_per_old_tree\": is needed" }
+    }
   }
-
-  parish
 }
 
 // No year has two offers, so there's no doubt about what the parish offered for it.
@@ -134,6 +136,13 @@ pub fn Parish.offer_in(self, year: Year) -> Offer {
 }
 
 pub fn Offer.seedlings_of(self, species: Species) -> Count { @seedlings.get(species.name) else 0 }
+
+// How many heirs the plan wants for each old tree, or none if it has no target.
+pub fn Planting.heirs_wanted(self) -> HeirsPerOldTree? {
+  claim if @heirs_per_old_tree is some(some(heirs)) { result == heirs } else { result is none }
+
+  try @heirs_per_old_tree
+}
 
 pub fn Planting.includes(self, species: Species) -> Bool { @species?.has(species.name) else true }
 

@@ -103,7 +103,7 @@ fn plan_with_target(target: Str) -> Text { plan_with("heirs_per_old_tree", targe
 
 test "a planting may have from 1 to 100 heirs per old tree" {
   heirs = each(1, 3, 100)
-  expect read_with("", plan_with_target("{heirs}")).plans[1].planting?.heirs_per_old_tree == heirs
+  expect read_with("", plan_with_target("{heirs}")).plans[1].planting?.heirs_wanted() == heirs
 }
 
 test "any other target is a mistake" {
@@ -113,6 +113,11 @@ test "any other target is a mistake" {
   target = each("2.5", `"3"`, "true", "null", "[3]", "99999999999999999999")
   expect mistake_in("", plan_with_target(target))
     .starts_with(`"plans[0].planting.heirs_per_old_tree": `)
+}
+
+test "a null target is named before a mistake in the offers" {
+  expect mistake_in("{early},{early}", plan_with_target("null"))
+    == `"plans[0].planting.heirs_per_old_tree": is needed`
 }
 
 test "a wall, a planting or its species may be null, though a target can't" {

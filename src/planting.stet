@@ -120,7 +120,7 @@ pub fn choose(
   claim every seedling in result.seedlings { land.has(seedling.square) }
   claim every seedling in result.seedlings { is_planted_seedling(seedling) }
   claim is_within_stock(study, offer, result.seedlings)
-  claim if planting.heirs_per_old_tree is some(per_old_tree) {
+  claim if planting.heirs_wanted() is some(per_old_tree) {
     is_within_target(study, per_old_tree, trees, result.seedlings)
       and every seedling in result.seedlings {
         has_enough_light(study, canopy.measure(study.site, study.species, trees).0, seedling)
@@ -140,7 +140,7 @@ pub fn choose(
     if planting.includes(species) { offer.seedlings_of(species) } else { 0 }
   })
 
-  var candidates = match planting.heirs_per_old_tree {
+  var candidates = match planting.heirs_wanted() {
     some(per_old_tree) => with_target(study, stock, trees, per_old_tree)
     none => without_target(stock, trees)
   }
@@ -160,7 +160,7 @@ pub fn choose(
       0 <= candidates[id].most <= offer.seedlings_of(study.species[id]) - census(seedlings, id)
     }
 
-    invariant if planting.heirs_per_old_tree is some(per_old_tree) {
+    invariant if planting.heirs_wanted() is some(per_old_tree) {
       (every seedling in seedlings { has_enough_light(study, crowns, seedling) })
         and every id in 0..candidates.size {
           candidates[id].light_need == study.species[id].light_need / 100.0

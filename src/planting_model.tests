@@ -106,7 +106,7 @@ fn Model.obstacle_to(self, loss: Tree) -> Text? {
   if light < 0.25 { return "deep shade" }
   if not @is_in_stock(loss.species) { return "seedlings" }
   if @quarters_left < @seedling_cost() { return "workdays" }
-  if @wish.heirs_per_old_tree is none { return none }
+  if @wish.heirs_wanted() is none { return none }
   if @heirs(loss.species) >= @target(loss.species) { return "target" }
   if light < @sample.species[loss.species].light_need / 100.0 { return "light need" }
   none
@@ -114,7 +114,7 @@ fn Model.obstacle_to(self, loss: Tree) -> Text? {
 
 // The species with the least of this gets the next square.
 fn Model.plenty(self, id: Int) -> F64 {
-  if @wish.heirs_per_old_tree is not none { return F64(@heirs(id)) / F64(@old_trees(id)) }
+  if @wish.heirs_wanted() is not none { return F64(@heirs(id)) / F64(@old_trees(id)) }
   F64((@trees + @planted).count(tree => tree.species == id and tree.origin is not :surveyed_old))
 }
 
@@ -139,7 +139,7 @@ pub fn Model.old_trees(self, id: Int) -> Int {
 }
 
 pub fn Model.target(self, id: Int) -> Int {
-  @old_trees(id) * (@wish.heirs_per_old_tree else panic("the plan has a target"))
+  @old_trees(id) * (@wish.heirs_wanted() else panic("the plan has a target"))
 }
 
 pub fn Model.heirs(self, id: Int) -> Int {
@@ -159,7 +159,7 @@ pub fn Model.is_in_stock(self, id: Int) -> Bool {
 pub fn Model.suits(self, id: Int, light: F64) -> Bool {
   @is_in_plan(id)
     and @is_in_stock(id)
-    and (@wish.heirs_per_old_tree is none
+    and (@wish.heirs_wanted() is none
       or (@heirs(id) < @target(id) and light >= @sample.species[id].light_need / 100.0))
 }
 

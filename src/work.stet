@@ -100,7 +100,7 @@ pub fn schedule(
   claim every seedling in result.planted { not is_in_gateway(layout.line, seedling.square) }
   claim waters_planted_seedlings(trees, result)
   claim replants_by_the_rules(layout.plan, year, trees, losses, result)
-  claim if layout.plan.planting?.heirs_per_old_tree is some(per_old_tree) {
+  claim if layout.plan.planting?.heirs_wanted() is some(per_old_tree) {
     is_within_target(study, per_old_tree, trees, result.planted)
       and every seedling in result.planted {
         has_enough_light(study, canopy.measure(study.site, study.species, trees).0, seedling)
