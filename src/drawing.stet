@@ -4,10 +4,10 @@ import random
 import ./canopy
 import ./forest { Forest }
 import ./grid { square_metres }
+import ./side { Side }
 import ./site { Ground, Site }
 import ./stand { Tree }
 import ./study { Study }
-import ./wall { Side }
 import ./work { Layout }
 
 pub table Crown | colour: Str | label: Str {

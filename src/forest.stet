@@ -5,9 +5,10 @@ import ./grid { Grid }
 import ./nature { Conditions }
 import ./parish { Workdays, Year }
 import ./planting { has_enough_light, is_within_target }
+import ./side { Side }
 import ./stand { Account, Stand, Tree, balance, census }
 import ./study { Study }
-import ./wall { Side, Wall, went_up }
+import ./wall { Wall, went_up }
 import ./work {
   Layout, Work, is_in_gateway, keeps_the_rules, replants_by_the_rules, waters_planted_seedlings,
 }

@@ -1,6 +1,6 @@
 import ./canopy
 import ./grid { Square }
-import ./openings { open_study, stretches_of }
+import ./openings_model { open_study, stretches_of }
 import ./parish { Offer, Plan, Planting, Walling, Workdays, Zone }
 import ./planting_model { each_year, modelled }
 import ./random_parishes { planting_study, replanting_study }

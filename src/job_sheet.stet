@@ -3,9 +3,9 @@ import csv
 import ./forest { Luck, Record }
 import ./grid { Square, square_metres }
 import ./parish { Year }
+import ./side { Facing, Side }
 import ./stand { SpeciesId, Tree }
 import ./study { Study }
-import ./wall { Facing, Side }
 import ./work { Layout }
 
 // In the order that they're listed.

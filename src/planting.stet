@@ -2,11 +2,11 @@
 import ./canopy { Canopy }
 import ./grid { Square }
 import ./heirs { heirs_of, target_of }
+import ./line { Line }
 import ./parish { HeirsPerOldTree, Offer, Planting, Year, Zone }
 import ./site { Site, is_beside_entrance, is_soil }
 import ./stand { SpeciesId, Tree, census }
 import ./study { Study }
-import ./wall { Line }
 
 const nursery_height_m = 0.5
 

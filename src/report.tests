@@ -1,5 +1,5 @@
 import ./forest { Luck }
-import ./openings { open_study, wide_openings_of }
+import ./openings_model { open_study, wide_openings_of }
 import ./samples { small_study }
 
 test "a plan's maps are of its middle run, which the page names" {

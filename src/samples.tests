@@ -1,6 +1,6 @@
 // Small inputs that several modules' tests share.
 import ./grid { Square }
-import ./site { Site }
+import ./site { Ground, Site }
 import ./species { Species }
 import ./stand { Origin, SpeciesId, Tree }
 import ./study { Study }
@@ -63,10 +63,13 @@ fn has_corner_step(lines: [Str]) -> Bool {
   false
 }
 
+pub fn squares_of(site: Site, ground: Ground) -> List<Square> {
+  site.map.squares().filter(square => site.ground(square) == ground)
+}
+
 // An old weira on every square of forest.
 pub fn closed_forest(site: Site) -> List<Tree> {
-  site.map.squares()
-    .filter(square => site.ground(square) == :forest)
+  squares_of(site, :forest)
     .map(square => tree(weira, square.column, square.row, 15.0, :surveyed_old))
 }
 

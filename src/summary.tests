@@ -1,5 +1,5 @@
 import ./forest { Luck }
-import ./openings { open_study, wide_openings_of }
+import ./openings_model { open_study, wide_openings_of }
 import ./outcome { Run }
 import ./parish { Plan, Walling, Workdays }
 import ./samples { site_of, small_study, tree }

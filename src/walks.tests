@@ -1,7 +1,8 @@
 // Slow walks over a map with a wall on it, for several modules' tests.
 import ./grid { Square }
+import ./line { Line }
+import ./side { Side }
 import ./site { Site }
-import ./wall { Line, Side }
 
 // The symbols of the grounds that a walk may keep to.
 pub const public_ground = "=EG+C"

@@ -1,15 +1,17 @@
 // How the volunteers spend a year's workdays: first on the wall, then on watering what they've
 // already planted, and last on replacing what died and planting more.
 import ./canopy
+import ./gates { bars_the_way }
 import ./grid { Square, square_metres }
+import ./line { Line }
 import ./parish { Costs, Offer, Plan, Workdays, Year }
 import ./planting {
   Chosen, crowds_nothing, replaces_once, has_enough_light, is_planted_seedling, is_well_placed,
   is_within_stock, is_within_target,
 }
+import ./side { Side }
 import ./stand { Tree }
 import ./study { Study }
-import ./wall { Line, Side, bars_the_way }
 
 // A plan, marked out on the ground.
 pub type Layout { pub readonly plan: Plan, pub readonly line: Line?, planting_land: List<Square> }

@@ -1,9 +1,10 @@
 // A slow model of a wall's openings, and maps that have many, for several modules' tests.
 import random
 import ./grid { Square }
+import ./line { Line }
 import ./samples { drawn_site, small_study }
+import ./side { Side }
 import ./study { Study }
-import ./wall { Line, Side }
 
 // The small sample, on a random map with much public ground.
 pub fn open_study(seed: Int) -> Study {
