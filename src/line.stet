@@ -1,8 +1,8 @@
 // The line that a plan's wall follows around the forest.
 import ./enclosure { enclosure }
-import ./gates { bars_the_way, needs_gate, ways_in }
+import ./gates { bars_the_way, sides_left_open }
 import ./grid { Grid }
-import ./openings { Opening, openings, widest_gate_m }
+import ./openings { Opening, wide_openings_among }
 import ./side { Side }
 import ./site { Site }
 
@@ -22,15 +22,11 @@ pub fn Line.around(site: Site, setback_m: Int) -> Line {
   encloses = enclosure(site, setback_m)
   sides = outline(encloses)
   patches = grid.number_patches(encloses)
-  opened = ways_in(site, encloses, sides.group_by(side => patches.at(side.inside)).values())
-  gates = sides.filter(side => needs_gate(site, side) or opened.has(side))
-  Line {
-    encloses,
-    patches,
-    sections: sides.filter(side => not (needs_gate(site, side) or opened.has(side))),
-    gates,
-    wide_openings: openings(gates, patches).filter(opening => opening.width_m > widest_gate_m),
-  }
+  open = sides_left_open(site, encloses, patches, sides)
+  gates = sides.filter(side => open.has(side))
+  sections = sides.filter(side => not open.has(side))
+  wide_openings = wide_openings_among(gates, patches)
+  Line { encloses, patches, sections, gates, wide_openings }
 }
 
 fn outline(encloses: Grid<Bool>) -> List<Side> {

@@ -8,9 +8,13 @@ pub data Opening { place: Square, width_m: Int }
 // An opening that's no wider than this lets in no more livestock than a single gate.
 pub const widest_gate_m = 20
 
+pub fn wide_openings_among(gates: [Side], patches: Grid<Size?>) -> List<Opening> {
+  openings(gates, patches).filter(opening => opening.width_m > widest_gate_m)
+}
+
 // Joins the gates end to end. Patches may touch at a corner, but their gates don't join there. The
 // gates come in reading order, and so do the openings, with the wider first in a tie.
-pub fn openings(gates: [Side], patches: Grid<Size?>) -> List<Opening> {
+fn openings(gates: [Side], patches: Grid<Size?>) -> List<Opening> {
   var meeting = Map<(Size?, Corner), List<Side>>()
   for gate in gates {
     for end in gate.ends() {
