@@ -44,7 +44,7 @@ pub fn work_diary(study: Study, layout: Layout, luck: Luck) -> Text {
     output.write_row([
       "{record.year}",
       if record.is_dry { "dry" } else { "normal" },
-      "{record.work.wall_sections * square_metres}",
+      "{record.work.built.size * square_metres}",
       "{grown.wall.missing() * square_metres}",
       "{record.work.watered.size}",
       "{record.work.planted.size}",

@@ -8,7 +8,7 @@ import ./planting { has_enough_light, is_within_target }
 import ./side { Side }
 import ./stand { Account, Stand, Tree, balance, census }
 import ./study { Study }
-import ./wall { Wall, went_up }
+import ./wall { Wall, are_missing, went_up }
 import ./work {
   Layout, Work, is_in_gateway, keeps_the_rules, replants_by_the_rules, waters_planted_seedlings,
 }
@@ -29,14 +29,7 @@ pub type Forest {
   chance: Rng,
 }
 
-pub data Record {
-  year: Year,
-  is_dry: Bool,
-  work: Work,
-  built: List<Size>,    // positions among the line's sections
-  watered: List<Tree>,  // as they were when they got the water, since some then die
-  accounts: List<Account>,
-}
+pub data Record { year: Year, is_dry: Bool, work: Work, accounts: List<Account> }
 
 // The forest on the day of the survey.
 pub fn Forest.new(study: Study, layout: Layout, luck: Luck) -> Forest {
@@ -92,7 +85,9 @@ fn Forest.step(edit self, study: Study, layout: Layout, year: Year) -> Record {
   // The trees that get water are exactly those whose watering is in the record, and so paid for.
   claim nature.pass_year.calls.size == 1
   claim every nature.pass_year(conditions: met) returned _ {
-    every at: Int { met.watered.has(at) == result.work.watered.has(at) }
+    every at: Int {
+      met.watered.has(at) == result.work.watered.any(watering => watering.at == at)
+    }
   }
 
   claim waters_planted_seedlings(old @stand.trees, result.work)
@@ -101,15 +96,8 @@ fn Forest.step(edit self, study: Study, layout: Layout, year: Year) -> Record {
   claim @wall.is_standing.size == old @wall.is_standing.size and Wall.crumble.calls.size == 1
   claim every Wall.crumble(crumbled) returned _ {
     crumbled.missing() >= old @wall.missing()
-      and @wall.missing() == crumbled.missing() - result.work.wall_sections
-  }
-
-  // The record names the very sections and trees that its work pays for.
-  claim result.built.size == result.work.wall_sections
-  claim every Wall.crumble(crumbled) returned _ { went_up(result.built, crumbled, @wall) }
-  claim result.watered.size == result.work.watered.size
-  claim every nth, at in result.work.watered {
-    identical(result.watered[nth], (old @stand.trees + result.work.planted)[at])
+      and @wall.missing() == crumbled.missing() - result.work.built.size
+      and went_up(result.work.built, crumbled, @wall)
   }
 
   // The grazing that the trees meet is worked out from that wall.
@@ -122,38 +110,31 @@ fn Forest.step(edit self, study: Study, layout: Layout, year: Year) -> Record {
   @wall.crumble(study.parish.wall_life_years, edit @chance)
 
   offer = study.parish.offer_in(year)
-  jobs = work.schedule(study, layout, year, offer, @stand.trees, @stand.losses, @wall.missing())
-  built = @carry_out(jobs)
-  watered = jobs.watered.map(at => @stand.trees[at])
+  jobs = work.schedule(study, layout, year, offer, @stand.trees, @stand.losses, @wall)
+  @carry_out(jobs)
 
   conditions = Conditions {
     is_dry_year: @weather.chance(study.parish.dry_year_percent / 100.0),
     grazing: grazing(study, layout, @wall),
-    watered: Set.of(jobs.watered),
+    watered: Set.of(jobs.watered.map(watering => watering.at)),
   }
 
   nature.pass_year(edit @stand, study.site, study.species, conditions, edit @chance)
 
-  Record {
-    year,
-    is_dry: conditions.is_dry_year,
-    work: jobs,
-    built,
-    watered,
-    accounts: @stand.accounts,
-  }
+  Record { year, is_dry: conditions.is_dry_year, work: jobs, accounts: @stand.accounts }
 }
 
-// Returns the positions of the sections of wall that went up.
-fn Forest.carry_out(edit self, jobs: Work) -> List<Size> {
+fn Forest.carry_out(edit self, jobs: Work) {
+  proved require are_missing(jobs.built, @wall)
+
   // Every living tree is still there, just as it was.
   claim identical(@stand.trees, old @stand.trees + jobs.planted)
-  claim @wall.missing() == old @wall.missing() - jobs.wall_sections
+  claim @wall.missing() == old @wall.missing() - jobs.built.size
 
   @stand.plant(jobs.planted)
   @planted += jobs.planted.size
   @workdays += jobs.workdays
-  @wall.build(jobs.wall_sections)
+  @wall.build(jobs.built)
 }
 
 pub fn Forest.standing_sections(self, layout: Layout) -> List<Side> {

@@ -48,7 +48,7 @@ test "any plan keeps the parish's rules for a century" (
     }
 
     quarter_days =
-      10 * record.work.wall_sections + 2 * record.work.watered.size + record.work.planted.size
+      10 * record.work.built.size + 2 * record.work.watered.size + record.work.planted.size
     expect quarter_days <= if 3 <= record.year <= 60 { 4 * workdays } else { 0 }
     for tree in trees {
       if tree.origin is :planted | :seeded {
@@ -131,7 +131,7 @@ test "the water doesn't reach the seedlings that nobody planted" {
 
   // With no shelter and no water, a dry year kills them all.
   first = records(sample, plan, Luck { seed: 1, run: 1 })[0]
-  expect first.work.watered == [1000, 1001, 1002, 1003, 1004, 1005]
+  expect first.work.watered.map(watering => watering.at) == [1000, 1001, 1002, 1003, 1004, 1005]
   expect first.accounts[bisana].died_of(:drought) >= 1000
 }
 
@@ -148,7 +148,7 @@ test "a wall that's one section short stays so until that section is paid for" {
   var years = List<(Int, Int)>()
   layout = Layout.new(sample, Plan { name: "any", wall: Walling {} })
   _ = grow(sample, layout, Luck { seed: 1, run: 1 }, 5, (forest, record) => {
-    years.push((record.work.wall_sections, forest.standing_sections(layout).size))
+    years.push((record.work.built.size, forest.standing_sections(layout).size))
   })
 
   expect years == [(20, 20), (0, 20), (0, 20), (1, 21), (0, 21)]
@@ -159,7 +159,7 @@ test "a whole wall shelters exactly the squares that it encloses" {
   layout = Layout.new(sample, sample.parish.plans[2])
   line = layout.line else panic("the plan has a wall")
   var wall = Wall.unbuilt(line.sections.size)
-  _ = wall.build(line.sections.size)
+  wall.build(wall.first_missing(line.sections.size))
   risks = grazing(sample, layout, wall)
   for square in risks.squares() {
     expect risks.at(square).to_fixed(3) == if line.encloses.at(square) { "0.076" } else { "0.950" }
@@ -172,7 +172,7 @@ test "a patch that's wholly walled is sheltered, and one with no wall yet isn't"
 
   // The northern patch has nine sections, which are built first, and the southern one has three.
   var wall = Wall.unbuilt(12)
-  _ = wall.build(9)
+  wall.build(wall.first_missing(9))
   risks = grazing(sample, layout, wall)
   expect [0, 3].map(row => risks.at(Square { column: 1, row }).to_fixed(3)) == ["0.076", "0.950"]
 }
@@ -187,7 +187,7 @@ test "each 5 m of an opening past 20 m shelters as a missing section does" {
   expect layout.line?.sections.size == 30 - gates
 
   var wall = Wall.unbuilt(30 - gates)
-  _ = wall.build(30 - gates)
+  wall.build(wall.first_missing(30 - gates))
   expect grazing(sample, layout, wall).at(Square { column: 5, row: 5 }).to_fixed(3) == expected
 }
 
@@ -196,7 +196,7 @@ fn check_shelter(sample: Study, edit rng: Rng) {
   layout = Layout.new(sample, Plan { name: "any", wall: Walling { setback_m: rng.below(8) } })
   line = layout.line else panic("the plan has a wall")
   var wall = Wall.unbuilt(line.sections.size)
-  _ = wall.build(line.sections.size)
+  wall.build(wall.first_missing(line.sections.size))
   wall.crumble(10, edit rng)
 
   stretches = stretches_of(line)
@@ -242,7 +242,7 @@ test "on any map, a finished wall shelters less than a whole one just where it's
     layout = Layout.new(sample, Plan { name: "any", wall: Walling { setback_m: seed % 12 } })
     line = layout.line else panic("the plan has a wall")
     var wall = Wall.unbuilt(line.sections.size)
-    _ = wall.build(line.sections.size)
+    wall.build(wall.first_missing(line.sections.size))
 
     risks = grazing(sample, layout, wall)
     stretches = stretches_of(line)
@@ -327,7 +327,7 @@ test "a year's record has the sections that went up, and those that were mended"
   sample.parish.wall_life_years = 1
   sample.parish.offers = [Offer { from_year: 1, to_year: 2, workdays: 8 }]
   years = records(sample, Plan { name: "any", wall: Walling {} }, Luck { seed: 1, run: 1 })
-  expect years[..3].map(record => record.built) == [[0, 1, 2], [0, 1, 2], []]
+  expect years[..3].map(record => record.work.built) == [[0, 1, 2], [0, 1, 2], []]
 }
 
 test "a year's record has the trees that were watered, even those that then died" {
@@ -335,6 +335,7 @@ test "a year's record has the trees that were watered, even those that then died
   sample.parish.grazing_percent = 100.0
   plan = Plan { name: "any", planting: Planting { zone: :gaps, watering_years: 1 } }
   first = records(sample, plan, Luck { seed: 1, run: 1 })[0]
-  expect first.watered.size == 6 and first.watered == first.work.planted
+  watered = first.work.watered.map(watering => watering.tree)
+  expect watered.size == 6 and watered == first.work.planted
   expect first.accounts[weira].died_of(:grazing) > 0
 }

@@ -1,12 +1,12 @@
 // One year's jobs and where each is, as CSV for the volunteers to take to the field.
 import csv
-import ./forest { Luck, Record }
+import ./forest { Luck }
 import ./grid { Square, square_metres }
 import ./parish { Year }
 import ./side { Facing, Side }
 import ./stand { SpeciesId, Tree }
 import ./study { Study }
-import ./work { Layout }
+import ./work { Layout, Work }
 
 // In the order that they're listed.
 type Kind = gate | wall | plant | water
@@ -19,7 +19,7 @@ pub fn for_year(study: Study, layout: Layout, luck: Luck, year: Year) -> Text {
 
   _ = forest.grow(study, layout, luck, year, (_, record) => {
     if record.year != year { return }
-    for job in jobs_in(layout, record) {
+    for job in jobs_in(layout, record.work) {
       sheet.write_row([
         job.kind.name,
         "{job.square.row + 1}",
@@ -38,40 +38,40 @@ pub fn for_year(study: Study, layout: Layout, luck: Luck, year: Year) -> Text {
 fn centre_m(position: Int) -> Text { ((F64(position) + 0.5) * F64(square_metres)).to_fixed(1) }
 
 // The gates are listed whenever there's walling, so that nobody builds across one.
-fn jobs_in(layout: Layout, record: Record) -> List<Job> {
-  // There are as many of each job as the record has, and each of the record's is there.
-  claim result.count(job => job.kind is :plant) == record.work.planted.size
-  claim every seedling in record.work.planted {
+fn jobs_in(layout: Layout, work: Work) -> List<Job> {
+  // There are as many of each job as the work has, and each of the work's is there.
+  claim result.count(job => job.kind is :plant) == work.planted.size
+  claim every seedling in work.planted {
     any job in result { is_for(job, :plant, seedling) }
   }
 
-  claim result.count(job => job.kind is :water) == record.watered.size
-  claim every tree in record.watered {
-    any job in result { is_for(job, :water, tree) }
+  claim result.count(job => job.kind is :water) == work.watered.size
+  claim every watering in work.watered {
+    any job in result { is_for(job, :water, watering.tree) }
   }
 
-  claim result.count(job => job.kind is :wall) == record.built.size
-  claim every at in record.built {
+  claim result.count(job => job.kind is :wall) == work.built.size
+  claim every at in work.built {
     layout.line?.sections.get(at) is some(side) and any job in result { is_on(job, :wall, side) }
   }
 
   claim result.count(job => job.kind is :gate)
-    == if record.built.is_empty() { 0 } else { layout.line?.gates.size else 0 }
-  claim if layout.line is some(line) and not record.built.is_empty() {
+    == if work.built.is_empty() { 0 } else { layout.line?.gates.size else 0 }
+  claim if layout.line is some(line) and not work.built.is_empty() {
     every gate in line.gates {
       any job in result { is_on(job, :gate, gate) }
     }
   }
 
   var jobs = List<Job>()
-  if not record.built.is_empty() {
+  if not work.built.is_empty() {
     line = layout.line else panic("only a plan with a wall builds one")
     jobs.append(line.gates.map(gate => on_side(:gate, gate)))
-    for at in record.built { jobs.push(on_side(:wall, line.sections[at])) }
+    for at in work.built { jobs.push(on_side(:wall, line.sections[at])) }
   }
 
-  jobs.append(record.work.planted.map(seedling => for_tree(:plant, seedling)))
-  jobs.append(record.watered.map(tree => for_tree(:water, tree)))
+  jobs.append(work.planted.map(seedling => for_tree(:plant, seedling)))
+  jobs.append(work.watered.map(watering => for_tree(:water, watering.tree)))
 
   // The sort is stable, and a line has each square's sides in order.
   jobs.sorted_by(job => (Int(job.kind), job.square.row, job.square.column))

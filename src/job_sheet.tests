@@ -59,7 +59,7 @@ test "in any parish, a sheet has the walling, planting and watering that were do
       built = grown.standing_sections(layout).filter(side => not standing.has(side))
       gates: [Side] = if layout.line is some(line) and built.size > 0 { line.gates } else { [] }
       in_the_ground = trees + record.work.planted
-      watered = record.work.watered.map(at => in_the_ground[at])
+      watered = record.work.watered.map(watering => in_the_ground[watering.at])
 
       sheet = for_year(sample, layout, luck, record.year)
       expect sheet == modelled_sheet(sample, gates, built, record.work.planted, watered)
@@ -78,9 +78,9 @@ test "a wall that's partly fallen is mended in the sections that are missing" {
   (layout, luck) = (Layout.new(sample, sample.parish.plans[2]), Luck { seed: 1, run: 1 })
   var standing = List<Side>(), mended = 0
   _ = forest.grow(sample, layout, luck, 100, (grown, record) => {
-    listed = jobs_in(layout, record).filter(job => job.kind is :wall)
+    listed = jobs_in(layout, record.work).filter(job => job.kind is :wall)
     now = grown.standing_sections(layout)
-    expect listed.size == record.work.wall_sections
+    expect listed.size == record.work.built.size
     expect listed.all(job => now.any(side => job == on_side(:wall, side)))
     expect now.all(side => standing.has(side) or listed.has(on_side(:wall, side)))
     if record.year > 10 { mended += listed.size }

@@ -47,7 +47,7 @@ pub fn modelled(sample: Study, before: [Tree], losses: [Tree], record: Record) -
   offer = sample.parish.offer_in(record.year)
 
   // In the sample, a section of wall takes 10 quarters, watering takes 2 and planting takes 1.
-  var quarters_left = offer.workdays.units / 25 - 10 * record.work.wall_sections
+  var quarters_left = offer.workdays.units / 25 - 10 * record.work.built.size
   for tree in before {
     is_due = tree.origin is :planted and tree.height_m < 2.0 and tree.age <= wish.watering_years
     if is_due and quarters_left >= 2 { quarters_left -= 2 }

@@ -29,22 +29,31 @@ pub spec fn went_up(built: [Size], before: Wall, after: Wall) -> Bool {
     }
 }
 
-// Returns the positions of the sections that went up.
-pub fn Wall.build(edit self, sections: Size) -> List<Size> {
-  require sections <= @missing()
-  claim @missing() == old @missing() - sections
-  claim result.size == sections and went_up(result, old self, self)
+// Whether these are the positions of different sections, none of which is standing.
+pub spec fn are_missing(sections: [Size], wall: Wall) -> Bool {
+  (every at in sections { at < wall.is_standing.size and not wall.is_standing[at] })
+    and every a in 0..sections.size, b in 0..a { sections[a] != sections[b] }
+}
 
-  var built = List<Size>()
-  for _ in 0..sections {
-    invariant every at in 0..@is_standing.size { @is_standing[at] or not (old @is_standing)[at] }
+// The positions of up to `most` sections to build next, from north to south.
+pub fn Wall.first_missing(self, most: Int) -> List<Size> {
+  require most >= 0
+  claim result.size <= most and are_missing(result, self)
 
-    at = @is_standing.find(false) else panic("that many sections are missing")
-    @is_standing[at] = true
-    built.push(at)
+  var missing = List<Size>()
+  for at, is_standing in @is_standing {
+    if missing.size == most { break }
+    if not is_standing { missing.push(at) }
   }
 
-  built
+  missing
+}
+
+pub fn Wall.build(edit self, sections: [Size]) {
+  proved require are_missing(sections, self)
+  claim @missing() == old @missing() - sections.size and went_up(sections, old self, self)
+
+  for at in sections { @is_standing[at] = true }
 }
 
 pub fn Wall.crumble(edit self, life_years: Int, edit rng: Rng) {

@@ -3,11 +3,11 @@ import ./samples { site_of }
 
 test "a wall protects little until it's nearly whole, and crumbles if it's left" {
   var wall = Wall.unbuilt(100), rng = random.new(1)
-  _ = wall.build(50)
+  wall.build(wall.first_missing(50))
   expect wall.missing() == 50 and ring_protection(wall.is_standing) < 0.01
-  _ = wall.build(40)
+  wall.build(wall.first_missing(40))
   expect ring_protection(wall.is_standing).to_fixed(2) == "0.40"
-  _ = wall.build(10)
+  wall.build(wall.first_missing(10))
   expect wall.missing() == 0 and ring_protection(wall.is_standing) == 0.92
   for _ in 0..20 { wall.crumble(20, edit rng) }
   expect 50 < wall.missing() < 80

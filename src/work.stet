@@ -12,6 +12,7 @@ import ./planting {
 import ./side { Side }
 import ./stand { Tree }
 import ./study { Study }
+import ./wall { Wall, are_missing }
 
 // A plan, marked out on the ground.
 pub type Layout { pub readonly plan: Plan, pub readonly line: Line?, planting_land: List<Square> }
@@ -37,19 +38,22 @@ pub fn Layout.new(study: Study, plan: Plan) -> Layout {
   Layout { plan, line, planting_land }
 }
 
-// There's no job for felling.
+// A tree as it was when it got the water, since it may then die. `at` is its position in the stand,
+// once the year's seedlings have been added at the end.
+pub data Watering { at: Int, tree: Tree }
+
+// One year's jobs. There's no job for felling.
 pub data Work {
-  wall_sections: Size,
+  built: List<Size>,  // positions among the line's sections
   planted: List<Tree>,
   replaced: Size,  // how many of those, from the first, take the place of a loss
-  // Positions in the stand, once the planted trees have been added at its end.
-  watered: List<Int>,
+  watered: List<Watering>,
   workdays: Workdays,
 }
 
 // What the jobs cost at the parish's rates, in hundredths of a workday.
 pub spec fn cost(costs: Costs, work: Work) -> Int {
-  work.wall_sections * square_metres * costs.wall_metre.units
+  work.built.size * square_metres * costs.wall_metre.units
     + work.planted.size * costs.planting.units
     + work.watered.size * costs.watering.units
 }
@@ -66,11 +70,17 @@ pub spec fn keeps_the_rules(study: Study, offer: Offer, work: Work) -> Bool {
 pub spec fn waters_planted_seedlings(trees: [Tree], work: Work) -> Bool {
   stand = trees + work.planted
   has_no_repeats(work.watered)
-    and every at in work.watered { 0 <= at < stand.size and is_planted_seedling(stand[at]) }
+    and every watering in work.watered { waters_a_seedling_of(stand, watering) }
 }
 
-spec fn has_no_repeats(positions: [Int]) -> Bool {
-  every a in 0..positions.size, b in 0..a { positions[a] != positions[b] }
+spec fn has_no_repeats(watered: [Watering]) -> Bool {
+  every a in 0..watered.size, b in 0..a { watered[a].at != watered[b].at }
+}
+
+spec fn waters_a_seedling_of(trees: [Tree], watering: Watering) -> Bool {
+  0 <= watering.at < trees.size
+    and identical(watering.tree, trees[watering.at])
+    and is_planted_seedling(watering.tree)
 }
 
 // Only a plan that replants replaces anything, and outside its planting years it plants nothing
@@ -96,9 +106,9 @@ pub fn schedule(
   offer: Offer,
   trees: [Tree],
   losses: [Tree],
-  missing_sections: Size,
+  wall: Wall,
 ) -> Work {
-  claim keeps_the_rules(study, offer, result)
+  claim keeps_the_rules(study, offer, result) and are_missing(result.built, wall)
   claim every seedling in result.planted { not is_in_gateway(layout.line, seedling.square) }
   claim waters_planted_seedlings(trees, result)
   claim replants_by_the_rules(layout.plan, year, trees, losses, result)
@@ -112,15 +122,15 @@ pub fn schedule(
   costs = study.parish.workdays_for
   var left: Workdays = offer.workdays
 
-  wanted_sections = if layout.plan.wall is some(walling) and year >= walling.from_year {
-    missing_sections
+  section_cost = costs.wall_metre * square_metres
+  is_walling = layout.plan.wall is some(walling) and year >= walling.from_year
+  built: List<Size> = if is_walling {
+    wall.first_missing(affordable(left, section_cost))
   } else {
-    0
+    []
   }
 
-  section_cost = costs.wall_metre * square_metres
-  wall_sections = min(wanted_sections, affordable(left, section_cost))
-  left -= section_cost * wall_sections
+  left -= section_cost * built.size
 
   watering_years = layout.plan.planting?.watering_years else 0
   var watered = thirsty(trees, watering_years)
@@ -137,10 +147,13 @@ pub fn schedule(
 
   left -= seedling_cost * planted.size
   if watering_years > 0 {
-    watered.append(List.filled_by(planted.size, at => trees.size + at))
+    watered.append(List.filled_by(planted.size, nth => Watering {
+      at: trees.size + nth,
+      tree: planted[nth],
+    }))
   }
 
-  Work { wall_sections, planted, replaced, watered, workdays: offer.workdays - left }
+  Work { built, planted, replaced, watered, workdays: offer.workdays - left }
 }
 
 // The most jobs that fit in the workdays.
@@ -153,16 +166,16 @@ fn affordable(workdays: Workdays, each_job: Workdays) -> Int {
 }
 
 // The planted seedlings that are due for watering, youngest first. They're planted at the age of 1.
-fn thirsty(trees: [Tree], watering_years: Int) -> List<Int> {
+fn thirsty(trees: [Tree], watering_years: Int) -> List<Watering> {
   claim has_no_repeats(result)
-  claim every at in result { 0 <= at < trees.size and is_planted_seedling(trees[at]) }
+  claim every watering in result { waters_a_seedling_of(trees, watering) }
 
-  var due = List<Int>()
+  var due = List<Watering>()
   for at, tree in reverse trees {
-    invariant every later in due { later >= at }
+    invariant every later in due { later.at >= at }
 
     if tree.origin is :planted and tree.age <= watering_years and canopy.is_seedling(tree) {
-      due.push(at)
+      due.push(Watering { at, tree })
     }
   }
 

@@ -12,12 +12,14 @@ fn scheduled(
   sample = small_study()
   var offer = Offer { from_year: 1, to_year: 100, workdays: Workdays(workdays) }
   offer.seedlings["weira"] = 6
-  schedule(sample, Layout.new(sample, plan), year, offer, trees, [], missing_sections)
+  schedule(sample, Layout.new(sample, plan), year, offer, trees, [], Wall.unbuilt(missing_sections))
 }
 
 fn totals(work: Work) -> Text {
-  "{work.wall_sections} built, {work.watered.size} watered, {work.planted.size} planted in {work.workdays}"
+  "{work.built.size} built, {work.watered.size} watered, {work.planted.size} planted in {work.workdays}"
 }
+
+fn watered_in(work: Work) -> List<Int> { work.watered.map(watering => watering.at) }
 
 fn planted_at_age(age: Int) -> Tree { Tree { ..tree(weira, 2, 2, 0.7, :planted), age } }
 
@@ -38,7 +40,7 @@ test "the wall comes first, then watering, then planting" {
 
 test "only planted seedlings are watered, for the plan's number of years" {
   trees = [planted_at_age(3), planted_at_age(2), Tree { ..planted_at_age(1), origin: :seeded }]
-  expect scheduled(everything, 99, 0, trees).watered == [1, 3, 4, 5, 6, 7, 8]
+  expect watered_in(scheduled(everything, 99, 0, trees)) == [1, 3, 4, 5, 6, 7, 8]
 
   dry = Plan { name: "dry", planting: Planting { zone: :gaps } }
   expect totals(scheduled(dry, 1, 0, trees)) == "0 built, 0 watered, 4 planted in 1.00"
@@ -52,8 +54,7 @@ test "each job is done only in the plan's years" {
   }
 
   years = [1, 2, 3, 4].map(year => scheduled(plan, 99, 1, year: year))
-  expect years.map(work => (work.wall_sections, work.planted.size))
-    == [(0, 0), (0, 6), (1, 6), (1, 0)]
+  expect years.map(work => (work.built.size, work.planted.size)) == [(0, 0), (0, 6), (1, 6), (1, 0)]
 }
 
 test "a plan with no jobs uses no workdays" {
@@ -64,7 +65,7 @@ test "a plan with no jobs uses no workdays" {
 test "when workdays are short, the youngest are watered first" {
   trees = [planted_at_age(3), planted_at_age(2), planted_at_age(1)]
   plan = Plan { name: "any", planting: Planting { zone: :gaps, watering_years: 3 } }
-  expect scheduled(plan, 1, 0, trees).watered == [2, 1]
+  expect watered_in(scheduled(plan, 1, 0, trees)) == [2, 1]
 }
 
 test "a wall is set back as far as its plan says" {
@@ -78,7 +79,8 @@ test "nothing is planted in the gateway of an entrance that stands back from the
   sample = Study { ..small_study(), site: samples.site_of("....fff\n=E==fCf\n....fff") }
   var offer = Offer { from_year: 1, to_year: 1, workdays: 99 }
   offer.seedlings["weira"] = 99
-  planted = schedule(sample, Layout.new(sample, everything), 1, offer, [], [], 0).planted
+  planted =
+    schedule(sample, Layout.new(sample, everything), 1, offer, [], [], Wall.unbuilt(0)).planted
   expect not planted.any(seedling => seedling.square == Square { column: 4, row: 1 })
   expect planted.size == 7
 }
