@@ -47,7 +47,7 @@ pub fn work_diary(study: Study, layout: Layout, luck: Luck) -> Text {
       "{record.work.built.size * square_metres}",
       "{grown.wall.missing() * square_metres}",
       "{record.work.watered.size}",
-      "{record.work.planted.size}",
+      "{record.work.planted.count()}",
       "{record.work.workdays}",
       "{study.parish.offer_in(record.year).workdays}",
     ])

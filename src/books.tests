@@ -13,7 +13,7 @@ test "every cell of the ledger is the count that its heading names" {
         cause => "{account.died_of(cause)}"
       )
       seeded = grown.stand.trees.count(tree => tree.species == id and tree.age == 0)
-      planted = record.work.planted.count(tree => tree.species == id)
+      planted = record.work.planted.seedlings().count(tree => tree.species == id)
       living = grown.stand.trees.count(tree => tree.species == id)
       expected.push(
         "{record.year},{name},{account.opening},{seeded},{planted},{deaths.join(",")},{living}"

@@ -4,13 +4,13 @@ import ./canopy
 import ./grid { Grid }
 import ./nature { Conditions }
 import ./parish { Workdays, Year }
-import ./planting { has_enough_light, is_within_target }
+import ./planting { all_of, has_enough_light, is_within_target }
 import ./side { Side }
 import ./stand { Account, Stand, Tree, balance, census }
 import ./study { Study }
 import ./wall { Wall, are_missing, went_up }
 import ./work {
-  Layout, Work, is_in_gateway, keeps_the_rules, replants_by_the_rules, waters_planted_seedlings,
+  Layout, Work, is_in_gateway, keeps_the_rules, plants_by_the_plan, waters_planted_seedlings,
 }
 
 pub type RunNumber = u32 where it >= 1, "must be at least 1"
@@ -48,14 +48,17 @@ fn Forest.step(edit self, study: Study, layout: Layout, year: Year) -> Record {
   claim result.year == year and work.schedule.calls.size == 1
   claim last work.schedule returned jobs and identical(jobs, result.work)
   claim keeps_the_rules(study, study.parish.offer_in(year), result.work)
-  claim every seedling in result.work.planted { not is_in_gateway(layout.line, seedling.square) }
-  claim @planted == old @planted + result.work.planted.size
+  claim every seedling in all_of(result.work.planted) {
+    not is_in_gateway(layout.line, seedling.square)
+  }
+
+  claim @planted == old @planted + all_of(result.work.planted).size
   claim @workdays.units == old @workdays.units + result.work.workdays.units
 
   // Planting to a target takes no species past it, and gives each seedling the light that it needs.
   claim if layout.plan.planting?.heirs_wanted() is some(per_old_tree) {
-    is_within_target(study, per_old_tree, old @stand.trees, result.work.planted)
-      and every seedling in result.work.planted {
+    is_within_target(study, per_old_tree, old @stand.trees, all_of(result.work.planted))
+      and every seedling in all_of(result.work.planted) {
         has_enough_light(
           study,
           canopy.measure(study.site, study.species, old @stand.trees).0,
@@ -65,11 +68,18 @@ fn Forest.step(edit self, study: Study, layout: Layout, year: Year) -> Record {
   }
 
   // Each replacement is for one of the losses that the last year left.
-  claim replants_by_the_rules(layout.plan, year, old @stand.trees, old @stand.losses, result.work)
+  claim plants_by_the_plan(
+    layout.plan,
+    year,
+    old @stand.trees,
+    old @stand.losses,
+    result.work.planted,
+  )
 
   // Nature gets every tree that was alive, along with those planted, and only it changes them.
   claim before nature.pass_year(standing) {
-    last work.schedule returned jobs and identical(standing.trees, old @stand.trees + jobs.planted)
+    last work.schedule returned jobs
+      and identical(standing.trees, old @stand.trees + all_of(jobs.planted))
   }
 
   claim last nature.pass_year(left) returned _ and identical(left, @stand)
@@ -78,7 +88,7 @@ fn Forest.step(edit self, study: Study, layout: Layout, year: Year) -> Record {
   claim result.accounts.size == @stand.accounts.size == old @stand.accounts.size
   claim every species in 0..result.accounts.size {
     result.accounts[species].opening == census(old @stand.trees, species)
-      and result.accounts[species].planted == census(result.work.planted, species)
+      and result.accounts[species].planted == census(all_of(result.work.planted), species)
       and balance(result.accounts[species]) == census(@stand.trees, species)
   }
 
@@ -128,11 +138,11 @@ fn Forest.carry_out(edit self, jobs: Work) {
   proved require are_missing(jobs.built, @wall)
 
   // Every living tree is still there, just as it was.
-  claim identical(@stand.trees, old @stand.trees + jobs.planted)
+  claim identical(@stand.trees, old @stand.trees + all_of(jobs.planted))
   claim @wall.missing() == old @wall.missing() - jobs.built.size
 
-  @stand.plant(jobs.planted)
-  @planted += jobs.planted.size
+  @stand.plant(jobs.planted.seedlings())
+  @planted += jobs.planted.count()
   @workdays += jobs.workdays
   @wall.build(jobs.built)
 }
@@ -167,7 +177,11 @@ spec fn is_latest(forest: Forest) -> Bool {
 
 // The seedlings in the records of all the years that have been stepped.
 pub spec fn planted_so_far() -> Int {
-  Forest.step.calls.sum(year => year.result?.work.planted.size else 0)
+  Forest.step.calls.sum(year => if year.result is some(record) {
+    all_of(record.work.planted).size
+  } else {
+    0
+  })
 }
 
 // The workdays in those records, in hundredths.

@@ -48,7 +48,7 @@ test "any plan keeps the parish's rules for a century" (
     }
 
     quarter_days =
-      10 * record.work.built.size + 2 * record.work.watered.size + record.work.planted.size
+      10 * record.work.built.size + 2 * record.work.watered.size + record.work.planted.count()
     expect quarter_days <= if 3 <= record.year <= 60 { 4 * workdays } else { 0 }
     for tree in trees {
       if tree.origin is :planted | :seeded {
@@ -57,8 +57,8 @@ test "any plan keeps the parish's rules for a century" (
     }
 
     // Each seedling went to a square of its own, with no planted tree or tree of 2 m in it.
-    squares = Set.of(record.work.planted.map(seedling => seedling.square))
-    expect squares.size == record.work.planted.size
+    squares = Set.of(record.work.planted.seedlings().map(seedling => seedling.square))
+    expect squares.size == record.work.planted.count()
     expect not before.any(tree => {
       squares.has(tree.square) and (tree.origin is :planted or tree.height_m >= 2.0)
     })
@@ -273,7 +273,7 @@ test "in any parish, planting to a target agrees with a slow model" (seed: Int) 
   set_time_limit(120s)
   sample = planting_study(seed)
   each_year(sample, Luck { seed, run: 1 }, (before, losses, record) => {
-    expect record.work.planted == modelled(sample, before, losses, record).planted
+    expect record.work.planted.seedlings() == modelled(sample, before, losses, record).planted
   })
 }
 
@@ -284,9 +284,9 @@ test "in any parish, replanting agrees with a slow model" {
     sample = replanting_study(seed)
     each_year(sample, Luck { seed, run: 1 }, (before, losses, record) => {
       model = modelled(sample, before, losses, record)
-      expect record.work.planted == model.planted
-      expect record.work.replaced == losses.size - model.passed_over.size
-      replaced += record.work.replaced
+      expect record.work.planted.seedlings() == model.planted
+      expect record.work.planted.replacements.size == losses.size - model.passed_over.size
+      replaced += record.work.planted.replacements.size
       for reason in model.passed_over { passed_over.increment(reason) }
     })
   }
@@ -303,7 +303,7 @@ test "in any parish, no species is planted past its target, or where shade could
     sample = planting_study(seed, replant: replant)
     per_old_tree = sample.parish.plans[0].planting?.heirs_wanted() else panic("it has a target")
     each_year(sample, Luck { seed, run: 1 }, (before, _, record) => {
-      after = before + record.work.planted
+      after = before + record.work.planted.seedlings()
       (_, light) = canopy.measure(sample.site, sample.species, after)
       for at in before.size..after.size {
         id = after[at].species
@@ -336,6 +336,6 @@ test "a year's record has the trees that were watered, even those that then died
   plan = Plan { name: "any", planting: Planting { zone: :gaps, watering_years: 1 } }
   first = records(sample, plan, Luck { seed: 1, run: 1 })[0]
   watered = first.work.watered.map(watering => watering.tree)
-  expect watered.size == 6 and watered == first.work.planted
+  expect watered.size == 6 and watered == first.work.planted.seedlings()
   expect first.accounts[weira].died_of(:grazing) > 0
 }

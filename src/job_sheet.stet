@@ -3,6 +3,7 @@ import csv
 import ./forest { Luck }
 import ./grid { Square, square_metres }
 import ./parish { Year }
+import ./planting { all_of }
 import ./side { Facing, Side }
 import ./stand { SpeciesId, Tree }
 import ./study { Study }
@@ -40,8 +41,8 @@ fn centre_m(position: Int) -> Text { ((F64(position) + 0.5) * F64(square_metres)
 // The gates are listed whenever there's walling, so that nobody builds across one.
 fn jobs_in(layout: Layout, work: Work) -> List<Job> {
   // There are as many of each job as the work has, and each of the work's is there.
-  claim result.count(job => job.kind is :plant) == work.planted.size
-  claim every seedling in work.planted {
+  claim result.count(job => job.kind is :plant) == all_of(work.planted).size
+  claim every seedling in all_of(work.planted) {
     any job in result { is_for(job, :plant, seedling) }
   }
 
@@ -70,7 +71,7 @@ fn jobs_in(layout: Layout, work: Work) -> List<Job> {
     for at in work.built { jobs.push(on_side(:wall, line.sections[at])) }
   }
 
-  jobs.append(work.planted.map(seedling => for_tree(:plant, seedling)))
+  jobs.append(work.planted.seedlings().map(seedling => for_tree(:plant, seedling)))
   jobs.append(work.watered.map(watering => for_tree(:water, watering.tree)))
 
   // The sort is stable, and a line has each square's sides in order.

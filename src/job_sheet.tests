@@ -58,11 +58,11 @@ test "in any parish, a sheet has the walling, planting and watering that were do
     _ = forest.grow(sample, layout, luck, 12, (grown, record) => {
       built = grown.standing_sections(layout).filter(side => not standing.has(side))
       gates: [Side] = if layout.line is some(line) and built.size > 0 { line.gates } else { [] }
-      in_the_ground = trees + record.work.planted
+      in_the_ground = trees + record.work.planted.seedlings()
       watered = record.work.watered.map(watering => in_the_ground[watering.at])
 
       sheet = for_year(sample, layout, luck, record.year)
-      expect sheet == modelled_sheet(sample, gates, built, record.work.planted, watered)
+      expect sheet == modelled_sheet(sample, gates, built, record.work.planted.seedlings(), watered)
       for row in sheet.lines()[1..] { listed.increment(row.cut(',').0) }
 
       trees = grown.stand.trees

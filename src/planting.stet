@@ -16,6 +16,20 @@ const least_light = 0.25
 // The edge is the forest within this many squares of open country.
 const edge_depth = 3
 
+// A year's seedlings: those that take the place of a loss, and the new planting.
+pub data Batch { replacements: List<Tree> = [], new_seedlings: List<Tree> = [] }
+
+// In the order that they're planted.
+pub fn Batch.seedlings(self) -> List<Tree> {
+  claim identical(result, all_of(self))
+
+  @replacements + @new_seedlings
+}
+
+pub fn Batch.count(self) -> Int { @replacements.size + @new_seedlings.size }
+
+pub spec fn all_of(batch: Batch) -> [Tree] { batch.replacements + batch.new_seedlings }
+
 pub spec fn is_well_placed(site: Site, seedling: Tree) -> Bool {
   is_soil(site, seedling.square) and not is_beside_entrance(site, seedling.square)
 }
@@ -49,19 +63,30 @@ pub spec fn has_enough_light(study: Study, crowns: Canopy, seedling: Tree) -> Bo
     and crowns.floor_light.at(seedling.square) >= study.species[seedling.species].light_need / 100.0
 }
 
-// Each of the first `replaced` seedlings has the species and the square of a loss, and no other
-// seedling goes in that square.
-pub spec fn replaces_once(losses: [Tree], seedlings: [Tree], replaced: Int) -> Bool {
-  replaced <= seedlings.size and every at in 0..replaced {
-    seedling = seedlings[at]
-    losses.any(loss => loss.species == seedling.species and loss.square == seedling.square)
-      and every later in at + 1..seedlings.size { seedlings[later].square != seedling.square }
-  }
+// Only a plan that replants replaces anything, and outside its planting years it plants nothing
+// else. No replacement goes where there's a living planted tree, or one of 2 m.
+pub spec fn replants_by_the_rules(
+  wish: Planting,
+  year: Year,
+  trees: [Tree],
+  losses: [Tree],
+  batch: Batch,
+) -> Bool {
+  replaces_once(losses, batch.replacements)
+    and (every seedling in batch.replacements {
+      is_free(trees, seedling.square)
+        and every other in batch.new_seedlings { other.square != seedling.square }
+    })
+    and (wish.replant or batch.replacements.is_empty())
+    and (wish.from_year <= year <= wish.to_year or batch.new_seedlings.is_empty())
 }
 
-// None of the first `replaced` seedlings goes where there's a living planted tree, or one of 2 m.
-pub spec fn crowds_nothing(trees: [Tree], seedlings: [Tree], replaced: Int) -> Bool {
-  replaced <= seedlings.size and every at in 0..replaced { is_free(trees, seedlings[at].square) }
+// Each replacement has the species and the square of a loss, and no two have the same square.
+spec fn replaces_once(losses: [Tree], replacements: [Tree]) -> Bool {
+  every at, seedling in replacements {
+    losses.any(loss => loss.species == seedling.species and loss.square == seedling.square)
+      and every earlier in replacements[..at] { earlier.square != seedling.square }
+  }
 }
 
 spec fn is_free(trees: [Tree], square: Square) -> Bool {
@@ -98,9 +123,6 @@ data Candidate {
   light_need: F64 = 0.0,  // as a share of daylight
 }
 
-// A year's seedlings. The first `replaced` of them take the place of losses, and the rest are new.
-pub data Chosen { seedlings: List<Tree> = [], replaced: Size = 0 }
-
 // Chooses up to `limit` seedlings, one to a square of `land`. If the plan replants, last year's
 // losses come first. Each new seedling is of the species that's then shortest of young trees, among
 // those that suit the square.
@@ -113,28 +135,25 @@ pub fn choose(
   losses: [Tree],
   offer: Offer,
   limit: Int,
-) -> Chosen {
+) -> Batch {
   require limit >= 0
-  claim result.seedlings.size <= limit
-  claim every seedling in result.seedlings { is_well_placed(study.site, seedling) }
-  claim every seedling in result.seedlings { land.has(seedling.square) }
-  claim every seedling in result.seedlings { is_planted_seedling(seedling) }
-  claim is_within_stock(study, offer, result.seedlings)
+  claim all_of(result).size <= limit
+  claim every seedling in all_of(result) { is_well_placed(study.site, seedling) }
+  claim every seedling in all_of(result) { land.has(seedling.square) }
+  claim every seedling in all_of(result) { is_planted_seedling(seedling) }
+  claim is_within_stock(study, offer, all_of(result))
   claim if planting.heirs_wanted() is some(per_old_tree) {
-    is_within_target(study, per_old_tree, trees, result.seedlings)
-      and every seedling in result.seedlings {
+    is_within_target(study, per_old_tree, trees, all_of(result))
+      and every seedling in all_of(result) {
         has_enough_light(study, canopy.measure(study.site, study.species, trees).0, seedling)
       }
   }
 
-  claim replaces_once(losses, result.seedlings, result.replaced)
-  claim crowds_nothing(trees, result.seedlings, result.replaced)
-  claim planting.replant or result.replaced == 0
-  claim planting.from_year <= year <= planting.to_year or result.replaced == result.seedlings.size
+  claim replants_by_the_rules(planting, year, trees, losses, result)
 
   is_replacing = planting.replant and not losses.is_empty()
   is_planting_year = planting.from_year <= year <= planting.to_year
-  if not is_replacing and not is_planting_year { return Chosen {} }
+  if not is_replacing and not is_planting_year { return Batch {} }
 
   stock = study.species.map(species => {
     if planting.includes(species) { offer.seedlings_of(species) } else { 0 }
@@ -176,7 +195,7 @@ pub fn choose(
     seedlings.push(take_seedling(edit candidates, species, square))
   }
 
-  Chosen { seedlings, replaced }
+  Batch { replacements: seedlings[..replaced], new_seedlings: seedlings[replaced..] }
 }
 
 // Takes the losses in reading order. A replacement has to suit its square as any seedling does, so
@@ -192,7 +211,7 @@ fn replace_losses(
   claim result.size <= limit
   claim every seedling in result { room.has(seedling.square) and is_planted_seedling(seedling) }
   claim is_drawn_from(old candidates, crowns, result, candidates)
-  claim replaces_once(losses, result, result.size)
+  claim replaces_once(losses, result)
 
   var seedlings = List<Tree>(), room_left = Set.of(room)
   for loss in losses.sorted_by(loss => (loss.square.row, loss.square.column)) {

@@ -15,7 +15,7 @@ fn chosen(
 ) -> List<Tree> {
   sample = small_study()
   land = land_in(planting.zone, sample.site, none)
-  choose(sample, planting, 1, land, trees, [], offer, limit).seedlings
+  choose(sample, planting, 1, land, trees, [], offer, limit).seedlings()
 }
 
 test "with seedlings to spare, every square of forest is planted but those beside the entrance" {
@@ -137,7 +137,8 @@ test "a square that's too dark for every species is passed over, and planting go
   sample.species[weira].light_need = 100.0
   squares = [Planting { zone: :gaps, heirs_per_old_tree: 1 }, Planting { zone: :gaps }].map(
     planting => {
-      choose(sample, planting, 1, [open, shaded_rim, gap], trees, [], offer_of(9, 0), 9).seedlings
+      choose(sample, planting, 1, [open, shaded_rim, gap], trees, [], offer_of(9, 0), 9)
+        .seedlings()
         .map(seedling => seedling.square)
     }
   )
@@ -162,7 +163,8 @@ fn replanted(
   sample: Study = small_study(),
 ) -> List<(Int, Int, Int)> {
   land = land_in(planting.zone, sample.site, none)
-  choose(sample, planting, 2, land, trees, losses, offer, limit).seedlings
+  choose(sample, planting, 2, land, trees, losses, offer, limit)
+    .seedlings()
     .map(seedling => (Int(seedling.species), seedling.square.column, seedling.square.row))
 }
 

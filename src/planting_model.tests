@@ -16,7 +16,7 @@ pub fn each_year(sample: Study, luck: Luck, check: fn([Tree], [Tree], Record)) {
   layout = Layout.new(sample, sample.parish.plans[0])
   _ = forest.grow(sample, layout, luck, 32, (grown, record) => {
     check(before, losses, record)
-    losses = (before + record.work.planted).filter(tree => {
+    losses = (before + record.work.planted.seedlings()).filter(tree => {
       tree.origin is :planted
         and tree.height_m < 2.0
         and not grown.stand.trees.any(

@@ -6,7 +6,7 @@ import ./grid { Square, square_metres }
 import ./line { Line }
 import ./parish { Costs, Offer, Plan, Workdays, Year }
 import ./planting {
-  Chosen, crowds_nothing, replaces_once, has_enough_light, is_planted_seedling, is_well_placed,
+  Batch, all_of, replants_by_the_rules, has_enough_light, is_planted_seedling, is_well_placed,
   is_within_stock, is_within_target,
 }
 import ./side { Side }
@@ -45,8 +45,7 @@ pub data Watering { at: Int, tree: Tree }
 // One year's jobs. There's no job for felling.
 pub data Work {
   built: List<Size>,  // positions among the line's sections
-  planted: List<Tree>,
-  replaced: Size,  // how many of those, from the first, take the place of a loss
+  planted: Batch,
   watered: List<Watering>,
   workdays: Workdays,
 }
@@ -54,13 +53,13 @@ pub data Work {
 // What the jobs cost at the parish's rates, in hundredths of a workday.
 pub spec fn cost(costs: Costs, work: Work) -> Int {
   work.built.size * square_metres * costs.wall_metre.units
-    + work.planted.size * costs.planting.units
+    + all_of(work.planted).size * costs.planting.units
     + work.watered.size * costs.watering.units
 }
 
 pub spec fn keeps_the_rules(study: Study, offer: Offer, work: Work) -> Bool {
-  (every seedling in work.planted { is_well_placed(study.site, seedling) })
-    and is_within_stock(study, offer, work.planted)
+  (every seedling in all_of(work.planted) { is_well_placed(study.site, seedling) })
+    and is_within_stock(study, offer, all_of(work.planted))
     and cost(study.parish.workdays_for, work) == work.workdays.units
     and work.workdays <= offer.workdays
 }
@@ -68,7 +67,7 @@ pub spec fn keeps_the_rules(study: Study, offer: Offer, work: Work) -> Bool {
 // Each watering goes to a different tree, which was planted and is still under 2 m. `trees` is the
 // stand before this year's planting.
 pub spec fn waters_planted_seedlings(trees: [Tree], work: Work) -> Bool {
-  stand = trees + work.planted
+  stand = trees + all_of(work.planted)
   has_no_repeats(work.watered)
     and every watering in work.watered { waters_a_seedling_of(stand, watering) }
 }
@@ -83,20 +82,15 @@ spec fn waters_a_seedling_of(trees: [Tree], watering: Watering) -> Bool {
     and is_planted_seedling(watering.tree)
 }
 
-// Only a plan that replants replaces anything, and outside its planting years it plants nothing
-// else.
-pub spec fn replants_by_the_rules(
+pub spec fn plants_by_the_plan(
   plan: Plan,
   year: Year,
   trees: [Tree],
   losses: [Tree],
-  work: Work,
+  batch: Batch,
 ) -> Bool {
-  wish = plan.planting else return work.planted.is_empty() and work.replaced == 0
-  replaces_once(losses, work.planted, work.replaced)
-    and crowds_nothing(trees, work.planted, work.replaced)
-    and (wish.replant or work.replaced == 0)
-    and (wish.from_year <= year <= wish.to_year or work.replaced == work.planted.size)
+  wish = plan.planting else return all_of(batch).is_empty()
+  replants_by_the_rules(wish, year, trees, losses, batch)
 }
 
 pub fn schedule(
@@ -109,12 +103,12 @@ pub fn schedule(
   wall: Wall,
 ) -> Work {
   claim keeps_the_rules(study, offer, result) and are_missing(result.built, wall)
-  claim every seedling in result.planted { not is_in_gateway(layout.line, seedling.square) }
+  claim every seedling in all_of(result.planted) { not is_in_gateway(layout.line, seedling.square) }
   claim waters_planted_seedlings(trees, result)
-  claim replants_by_the_rules(layout.plan, year, trees, losses, result)
+  claim plants_by_the_plan(layout.plan, year, trees, losses, result.planted)
   claim if layout.plan.planting?.heirs_wanted() is some(per_old_tree) {
-    is_within_target(study, per_old_tree, trees, result.planted)
-      and every seedling in result.planted {
+    is_within_target(study, per_old_tree, trees, all_of(result.planted))
+      and every seedling in all_of(result.planted) {
         has_enough_light(study, canopy.measure(study.site, study.species, trees).0, seedling)
       }
   }
@@ -138,22 +132,23 @@ pub fn schedule(
   left -= costs.watering * watered.size
 
   seedling_cost = costs.of_seedling(watering_years)
-  Chosen { seedlings: planted, replaced } = if layout.plan.planting is some(wish) {
+  planted = if layout.plan.planting is some(wish) {
     limit = affordable(left, seedling_cost)
     planting.choose(study, wish, year, layout.planting_land, trees, losses, offer, limit)
   } else {
-    Chosen {}
+    Batch {}
   }
 
-  left -= seedling_cost * planted.size
+  left -= seedling_cost * planted.count()
   if watering_years > 0 {
-    watered.append(List.filled_by(planted.size, nth => Watering {
+    seedlings = planted.seedlings()
+    watered.append(List.filled_by(seedlings.size, nth => Watering {
       at: trees.size + nth,
-      tree: planted[nth],
+      tree: seedlings[nth],
     }))
   }
 
-  Work { built, planted, replaced, watered, workdays: offer.workdays - left }
+  Work { built, planted, watered, workdays: offer.workdays - left }
 }
 
 // The most jobs that fit in the workdays.

@@ -16,7 +16,7 @@ fn scheduled(
 }
 
 fn totals(work: Work) -> Text {
-  "{work.built.size} built, {work.watered.size} watered, {work.planted.size} planted in {work.workdays}"
+  "{work.built.size} built, {work.watered.size} watered, {work.planted.count()} planted in {work.workdays}"
 }
 
 fn watered_in(work: Work) -> List<Int> { work.watered.map(watering => watering.at) }
@@ -54,7 +54,8 @@ test "each job is done only in the plan's years" {
   }
 
   years = [1, 2, 3, 4].map(year => scheduled(plan, 99, 1, year: year))
-  expect years.map(work => (work.built.size, work.planted.size)) == [(0, 0), (0, 6), (1, 6), (1, 0)]
+  expect years.map(work => (work.built.size, work.planted.count()))
+    == [(0, 0), (0, 6), (1, 6), (1, 0)]
 }
 
 test "a plan with no jobs uses no workdays" {
@@ -79,8 +80,15 @@ test "nothing is planted in the gateway of an entrance that stands back from the
   sample = Study { ..small_study(), site: samples.site_of("....fff\n=E==fCf\n....fff") }
   var offer = Offer { from_year: 1, to_year: 1, workdays: 99 }
   offer.seedlings["weira"] = 99
-  planted =
-    schedule(sample, Layout.new(sample, everything), 1, offer, [], [], Wall.unbuilt(0)).planted
+  planted = schedule(
+    sample,
+    Layout.new(sample, everything),
+    1,
+    offer,
+    [],
+    [],
+    Wall.unbuilt(0),
+  ).planted.seedlings()
   expect not planted.any(seedling => seedling.square == Square { column: 4, row: 1 })
   expect planted.size == 7
 }
