@@ -4,7 +4,7 @@ import ./canopy
 import ./grid { Grid }
 import ./nature { Conditions }
 import ./parish { Workdays, Year }
-import ./planting { all_of, has_enough_light, is_within_target }
+import ./planting { Season, all_of }
 import ./side { Side }
 import ./stand { Account, Stand, Tree, balance, census }
 import ./study { Study }
@@ -55,20 +55,9 @@ fn Forest.step(edit self, study: Study, layout: Layout, year: Year) -> Record {
   claim @planted == old @planted + all_of(result.work.planted).size
   claim @workdays.units == old @workdays.units + result.work.workdays.units
 
-  // Planting to a target takes no species past it, and gives each seedling the light that it needs.
-  claim if layout.plan.planting?.heirs_wanted() is some(per_old_tree) {
-    is_within_target(study, per_old_tree, old @stand.trees, all_of(result.work.planted))
-      and every seedling in all_of(result.work.planted) {
-        has_enough_light(
-          study,
-          canopy.measure(study.site, study.species, old @stand.trees).0,
-          seedling,
-        )
-      }
-  }
-
-  // Each replacement is for one of the losses that the last year left.
+  // Any target is kept to, and each replacement is for one of the losses that the last year left.
   claim plants_by_the_plan(
+    study,
     layout.plan,
     year,
     old @stand.trees,
@@ -120,7 +109,8 @@ fn Forest.step(edit self, study: Study, layout: Layout, year: Year) -> Record {
   @wall.crumble(study.parish.wall_life_years, edit @chance)
 
   offer = study.parish.offer_in(year)
-  jobs = work.schedule(study, layout, year, offer, @stand.trees, @stand.losses, @wall)
+  season = Season { year, offer, trees: @stand.trees, losses: @stand.losses }
+  jobs = work.schedule(study, layout, season, @wall)
   @carry_out(jobs)
 
   conditions = Conditions {

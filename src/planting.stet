@@ -1,11 +1,12 @@
-// Where seedlings go, and which species go there.
+// Where a year's seedlings go: first in place of last year's losses, and then in the best squares.
 import ./canopy { Canopy }
 import ./grid { Square }
 import ./heirs { heirs_of, target_of }
 import ./line { Line }
-import ./parish { HeirsPerOldTree, Offer, Planting, Year, Zone }
+import ./parish { Offer, Planting, Year, Zone }
 import ./site { Site, is_beside_entrance, is_soil }
 import ./stand { SpeciesId, Tree, census }
+import ./stock { Stock }
 import ./study { Study }
 
 const nursery_height_m = 0.5
@@ -15,6 +16,9 @@ const least_light = 0.25
 
 // The edge is the forest within this many squares of open country.
 const edge_depth = 3
+
+// What a year's work starts from: that year's offer, the living trees, and last year's losses.
+pub data Season { year: Year, offer: Offer, trees: [Tree], losses: [Tree] = [] }
 
 // A year's seedlings: those that take the place of a loss, and the new planting.
 pub data Batch { replacements: List<Tree> = [], new_seedlings: List<Tree> = [] }
@@ -44,8 +48,21 @@ pub spec fn is_within_stock(study: Study, offer: Offer, seedlings: [Tree]) -> Bo
   }
 }
 
+// Planting to a target takes no species past it, and gives each seedling the light that it needs.
+pub spec fn keeps_to_target(
+  study: Study,
+  wish: Planting,
+  trees: [Tree],
+  seedlings: [Tree],
+) -> Bool {
+  per_old_tree = wish.heirs_wanted() else return true
+  is_within_target(study, per_old_tree, trees, seedlings) and every seedling in seedlings {
+    has_enough_light(study, canopy.measure(study.site, study.species, trees).0, seedling)
+  }
+}
+
 // No species that's planted ends up with more heirs than its target.
-pub spec fn is_within_target(
+spec fn is_within_target(
   study: Study,
   per_old_tree: Int,
   trees: [Tree],
@@ -57,7 +74,7 @@ pub spec fn is_within_target(
   }
 }
 
-pub spec fn has_enough_light(study: Study, crowns: Canopy, seedling: Tree) -> Bool {
+spec fn has_enough_light(study: Study, crowns: Canopy, seedling: Tree) -> Bool {
   seedling.species < study.species.size
     and crowns.floor_light.has(seedling.square)
     and crowns.floor_light.at(seedling.square) >= study.species[seedling.species].light_need / 100.0
@@ -114,207 +131,118 @@ fn is_edge(site: Site, line: Line?, square: Square) -> Bool {
   false
 }
 
-// What decides whether a species gets the next square. Under a plan with no target, every young
-// tree counts, and the species are weighed equally and suit any light.
-data Candidate {
-  most: Int,   // how many more may be planted this year
-  young: Int,  // with a target, only the heirs
-  old_trees: Int = 1,
-  light_need: F64 = 0.0,  // as a share of daylight
-}
-
 // Chooses up to `limit` seedlings, one to a square of `land`. If the plan replants, last year's
-// losses come first. Each new seedling is of the species that's then shortest of young trees, among
-// those that suit the square.
-pub fn choose(
-  study: Study,
-  planting: Planting,
-  year: Year,
-  land: [Square],
-  trees: [Tree],
-  losses: [Tree],
-  offer: Offer,
-  limit: Int,
-) -> Batch {
+// losses come first.
+pub fn choose(study: Study, wish: Planting, land: [Square], season: Season, limit: Int) -> Batch {
   require limit >= 0
   claim all_of(result).size <= limit
   claim every seedling in all_of(result) { is_well_placed(study.site, seedling) }
   claim every seedling in all_of(result) { land.has(seedling.square) }
   claim every seedling in all_of(result) { is_planted_seedling(seedling) }
-  claim is_within_stock(study, offer, all_of(result))
-  claim if planting.heirs_wanted() is some(per_old_tree) {
-    is_within_target(study, per_old_tree, trees, all_of(result))
-      and every seedling in all_of(result) {
-        has_enough_light(study, canopy.measure(study.site, study.species, trees).0, seedling)
-      }
-  }
+  claim is_within_stock(study, season.offer, all_of(result))
+  claim keeps_to_target(study, wish, season.trees, all_of(result))
+  claim replants_by_the_rules(wish, season.year, season.trees, season.losses, result)
 
-  claim replants_by_the_rules(planting, year, trees, losses, result)
-
-  is_replacing = planting.replant and not losses.is_empty()
-  is_planting_year = planting.from_year <= year <= planting.to_year
+  is_replacing = wish.replant and not season.losses.is_empty()
+  is_planting_year = wish.from_year <= season.year <= wish.to_year
   if not is_replacing and not is_planting_year { return Batch {} }
 
-  stock = study.species.map(species => {
-    if planting.includes(species) { offer.seedlings_of(species) } else { 0 }
-  })
+  var stock = Stock.new(study, wish, season.offer, season.trees)
+  if limit == 0 or stock.is_spent() { return Batch {} }
 
-  var candidates = match planting.heirs_wanted() {
-    some(per_old_tree) => with_target(study, stock, trees, per_old_tree)
-    none => without_target(stock, trees)
-  }
-
-  (crowns, _) = canopy.measure(study.site, study.species, trees)
-  var seedlings = List<Tree>()
+  var room = Room.new(study, land, season.trees), batch = Batch {}
   if is_replacing {
-    room = vacant(crowns, land, trees).filter(square => study.site.may_plant(square))
-    seedlings = replace_losses(losses, room, crowns, edit candidates, limit)
+    batch.replacements = replace_losses(season.losses, room, edit stock, limit)
+    refilled = Set.of(batch.replacements.map(seedling => seedling.square))
+    room.vacant.retain(square => not refilled.has(square))
   }
 
-  replaced = seedlings.size
-  refilled = Set.of(seedlings.map(seedling => seedling.square))
-  new_squares: List<Square> = if is_planting_year { best_first(crowns, land, trees) } else { [] }
-  for square in new_squares {
-    invariant candidates.size == study.species.size and every id in 0..candidates.size {
-      0 <= candidates[id].most <= offer.seedlings_of(study.species[id]) - census(seedlings, id)
-    }
-
-    invariant if planting.heirs_wanted() is some(per_old_tree) {
-      (every seedling in seedlings { has_enough_light(study, crowns, seedling) })
-        and every id in 0..candidates.size {
-          candidates[id].light_need == study.species[id].light_need / 100.0
-            and candidates[id].most + census(seedlings, id)
-              <= max(target_of(study, per_old_tree, id) - heirs_of(trees, id), 0)
-            and heirs_of(seedlings, id) == census(seedlings, id)
-        }
-    }
-
-    if seedlings.size == limit or candidates.all(candidate => candidate.most == 0) { break }
-    if refilled.has(square) or not study.site.may_plant(square) { continue }
-    species = scarcest(candidates, crowns.floor_light.at(square)) else continue
-    seedlings.push(take_seedling(edit candidates, species, square))
+  if is_planting_year {
+    batch.new_seedlings = plant_anew(room, edit stock, limit - batch.replacements.size)
   }
 
-  Batch { replacements: seedlings[..replaced], new_seedlings: seedlings[replaced..] }
+  batch
 }
 
 // Takes the losses in reading order. A replacement has to suit its square as any seedling does, so
 // that it too keeps within the offer, and to the plan's target if there is one.
-fn replace_losses(
-  losses: [Tree],
-  room: [Square],
-  crowns: Canopy,
-  edit candidates: [Candidate],
-  limit: Int,
-) -> List<Tree> {
+fn replace_losses(losses: [Tree], room: Room, edit stock: Stock, limit: Int) -> List<Tree> {
   require limit >= 0
-  claim result.size <= limit
-  claim every seedling in result { room.has(seedling.square) and is_planted_seedling(seedling) }
-  claim is_drawn_from(old candidates, crowns, result, candidates)
+  claim result.size <= limit and every seedling in result { is_planted_in(room, seedling) }
+  claim is_drawn_from(old stock, room.crowns, result, stock)
   claim replaces_once(losses, result)
 
-  var seedlings = List<Tree>(), room_left = Set.of(room)
+  var seedlings = List<Tree>(), vacant = Set.of(room.vacant)
   for loss in losses.sorted_by(loss => (loss.square.row, loss.square.column)) {
-    invariant is_drawn_from(old candidates, crowns, seedlings, candidates)
-    invariant every seedling in seedlings { not room_left.has(seedling.square) }
+    invariant is_drawn_from(old stock, room.crowns, seedlings, stock)
+    invariant every seedling in seedlings { not vacant.has(seedling.square) }
 
     if seedlings.size == limit { break }
-    if not room_left.has(loss.square) { continue }
-    if not candidates[loss.species].suits(crowns.floor_light.at(loss.square)) { continue }
-    room_left.swap_remove(loss.square)
-    seedlings.push(take_seedling(edit candidates, loss.species, loss.square))
+    light = room.light_to_plant(loss.square) else continue
+    if not vacant.has(loss.square) or not stock.suits(loss.species, light) { continue }
+    vacant.swap_remove(loss.square)
+    seedlings.push(take_seedling(edit stock, loss.species, loss.square))
   }
 
   seedlings
 }
 
-// Each seedling has its candidate's light, and `left` is what remains once they've all been taken.
-spec fn is_drawn_from(
-  candidates: [Candidate],
-  crowns: Canopy,
-  seedlings: [Tree],
-  left: [Candidate],
-) -> Bool {
-  left.size == candidates.size
-    and (every id in 0..left.size {
-      min(candidates[id].most, 0) <= left[id].most == candidates[id].most - census(seedlings, id)
-        and identical(left[id].light_need, candidates[id].light_need)
-        and heirs_of(seedlings, id) == census(seedlings, id)
-    })
-    and every seedling in seedlings {
-      seedling.species < candidates.size
-        and crowns.floor_light.has(seedling.square)
-        and crowns.floor_light.at(seedling.square) >= candidates[seedling.species].light_need
-    }
+// Takes the best squares first, and gives each the scarcest species that suits it.
+fn plant_anew(room: Room, edit stock: Stock, limit: Int) -> List<Tree> {
+  require limit >= 0
+  claim result.size <= limit and every seedling in result { is_planted_in(room, seedling) }
+  claim is_drawn_from(old stock, room.crowns, result, stock)
+
+  var seedlings = List<Tree>()
+  for square in room.best_first() {
+    invariant is_drawn_from(old stock, room.crowns, seedlings, stock)
+
+    if seedlings.size == limit or stock.is_spent() { break }
+    light = room.light_to_plant(square) else continue
+    species = stock.scarcest(light) else continue
+    seedlings.push(take_seedling(edit stock, species, square))
+  }
+
+  seedlings
 }
 
-// The seedling counts among its species' young trees at once.
-fn take_seedling(edit candidates: [Candidate], species: SpeciesId, square: Square) -> Tree {
-  candidates[species].most -= 1
-  candidates[species].young += 1
+spec fn is_planted_in(room: Room, seedling: Tree) -> Bool {
+  room.vacant.has(seedling.square)
+    and is_well_placed(room.site, seedling)
+    and is_planted_seedling(seedling)
+}
+
+// `left` is what remains of the stock once the seedlings have been drawn. Each counts as an heir,
+// and has whatever light the stock's aim asks for.
+spec fn is_drawn_from(stock: Stock, crowns: Canopy, seedlings: [Tree], left: Stock) -> Bool {
+  left.allowed == stock.allowed
+    and identical(left.aim, stock.aim)
+    and (every id in 0..left.drawn.size {
+      left.drawn[id] == stock.drawn[id] + census(seedlings, id)
+        and heirs_of(seedlings, id) == census(seedlings, id)
+    })
+    and (stock.aim is not :even_heirs(successions) or every seedling in seedlings {
+      seedling.species < successions.size
+        and crowns.floor_light.has(seedling.square)
+        and crowns.floor_light.at(seedling.square) >= successions[seedling.species].light_need
+    })
+}
+
+fn take_seedling(edit stock: Stock, species: SpeciesId, square: Square) -> Tree {
+  stock.draw(species)
   Tree { species, square, origin: :planted, height_m: nursery_height_m, age: 1 }
 }
 
-fn with_target(
-  study: Study,
-  stock: [Int],
-  trees: [Tree],
-  per_old_tree: HeirsPerOldTree,
-) -> List<Candidate> {
-  old_trees = study.count_old()
-  targets = heirs.targets(study, per_old_tree)
-  living = heirs.count(study, trees)
-  List.filled_by(stock.size, id => Candidate {
-    most: min(stock[id], max(targets[id] - living[id], 0)),
-    young: living[id],
-    old_trees: old_trees[id],
-    light_need: study.species[id].light_need / 100.0,
-  })
-}
+// The squares of a plan's land that have room and light for a seedling this year.
+data Room { site: read Site, crowns: Canopy, vacant: List<Square> }
 
-fn without_target(stock: [Int], trees: [Tree]) -> List<Candidate> {
-  var young = List.filled(stock.size, 0)
-  for tree in trees {
-    if tree.origin is not :surveyed_old { young[tree.species] += 1 }
-  }
+// Wild seedlings don't fill a square, since few of them last.
+fn Room.new(study: Study, land: [Square], trees: [Tree]) -> Room {
+  claim identical(result.site, study.site)
+  claim identical(result.crowns, canopy.measure(study.site, study.species, trees).0)
+  claim every square in result.vacant { land.has(square) and is_free(trees, square) }
 
-  List.filled_by(stock.size, id => Candidate { most: stock[id], young: young[id] })
-}
-
-// Of the species that suit a square with this light, the first with the fewest young per old tree.
-fn scarcest(candidates: [Candidate], light: F64) -> SpeciesId? {
-  claim if result is some(id) {
-    id < candidates.size and candidates[id].most > 0 and light >= candidates[id].light_need
-  }
-
-  var best: SpeciesId? = none
-  for id, candidate in candidates {
-    if candidate.suits(light)
-        and (best is not some(other) or candidate.is_scarcer_than(candidates[other])) {
-      best = id
-    }
-  }
-
-  best
-}
-
-fn Candidate.suits(self, light: F64) -> Bool { @most > 0 and light >= @light_need }
-
-fn Candidate.is_scarcer_than(self, other: Candidate) -> Bool {
-  @young * other.old_trees < other.young * @old_trees
-}
-
-// The vacant squares, brightest and most sheltered first.
-fn best_first(crowns: Canopy, land: [Square], trees: [Tree]) -> List<Square> {
-  vacant(crowns, land, trees)
-    .sorted_by(square => -crowns.floor_light.at(square) * (1.0 - crowns.exposure.at(square)))
-}
-
-// The squares with room and light for a seedling. Wild seedlings don't fill a square, since few of
-// them last.
-fn vacant(crowns: Canopy, land: [Square], trees: [Tree]) -> List<Square> {
-  claim every square in result { land.has(square) and is_free(trees, square) }
-
+  (crowns, _) = canopy.measure(study.site, study.species, trees)
   var is_taken = crowns.floor_light.map_squares(_ => false)
   for at, tree in trees {
     invariant every earlier in trees[..at] {
@@ -325,5 +253,18 @@ fn vacant(crowns: Canopy, land: [Square], trees: [Tree]) -> List<Square> {
     if tree.origin is :planted or not canopy.is_seedling(tree) { is_taken.at(tree.square) = true }
   }
 
-  land.filter(square => not is_taken.at(square) and crowns.floor_light.at(square) >= least_light)
+  vacant =
+    land.filter(square => not is_taken.at(square) and crowns.floor_light.at(square) >= least_light)
+  Room { site: study.site, crowns, vacant }
+}
+
+// The daylight on a square, or none if nothing may ever be planted there. This is asked only of the
+// squares that come up, since asking it of them all makes an open forest a tenth slower.
+fn Room.light_to_plant(self, square: Square) -> F64? {
+  if @site.may_plant(square) { @crowns.floor_light.at(square) } else { none }
+}
+
+// The brightest and most sheltered squares come first.
+fn Room.best_first(self) -> List<Square> {
+  @vacant.sorted_by(square => -@crowns.floor_light.at(square) * (1.0 - @crowns.exposure.at(square)))
 }

@@ -1,3 +1,4 @@
+import ./parish { HeirsPerOldTree }
 import ./samples { bisana, closed_forest, forest_site, small_study, tree, weira }
 
 fn offer_of(weiras: Size, bisanas: Size) -> Offer {
@@ -15,7 +16,7 @@ fn chosen(
 ) -> List<Tree> {
   sample = small_study()
   land = land_in(planting.zone, sample.site, none)
-  choose(sample, planting, 1, land, trees, [], offer, limit).seedlings()
+  choose(sample, planting, land, Season { year: 1, offer, trees }, limit).seedlings()
 }
 
 test "with seedlings to spare, every square of forest is planted but those beside the entrance" {
@@ -68,8 +69,7 @@ test "the brightest and most sheltered squares are planted first" {
   trees = closed_forest(sample.site)
     .filter(tree => { tree.square.column < 10 and tree.square.metres_to(gap) > 9.0 })
 
-  (crowns, _) = canopy.measure(sample.site, sample.species, trees)
-  expect best_first(crowns, [open, shaded_rim, gap], trees) == [gap, shaded_rim, open]
+  expect Room.new(sample, [open, shaded_rim, gap], trees).best_first() == [gap, shaded_rim, open]
 }
 
 test "a square needs a quarter of the daylight" {
@@ -81,7 +81,7 @@ test "a square needs a quarter of the daylight" {
     trees = List.filled(3, tree(weira, 0, 1, F64(decimetres) / 10.0))
     (crowns, _) = canopy.measure(sample.site, sample.species, trees)
     light = crowns.floor_light.at(middle)
-    expect best_first(crowns, [middle], trees).has(middle) == (light >= 0.25)
+    expect Room.new(sample, [middle], trees).best_first().has(middle) == (light >= 0.25)
     lights.push(light)
   }
 
@@ -135,9 +135,10 @@ test "a square that's too dark for every species is passed over, and planting go
     .filter(tree => { tree.square.column < 10 and tree.square.metres_to(gap) > 9.0 })
 
   sample.species[weira].light_need = 100.0
+  season = Season { year: 1, offer: offer_of(9, 0), trees }
   squares = [Planting { zone: :gaps, heirs_per_old_tree: 1 }, Planting { zone: :gaps }].map(
     planting => {
-      choose(sample, planting, 1, [open, shaded_rim, gap], trees, [], offer_of(9, 0), 9)
+      choose(sample, planting, [open, shaded_rim, gap], season, 9)
         .seedlings()
         .map(seedling => seedling.square)
     }
@@ -163,7 +164,7 @@ fn replanted(
   sample: Study = small_study(),
 ) -> List<(Int, Int, Int)> {
   land = land_in(planting.zone, sample.site, none)
-  choose(sample, planting, 2, land, trees, losses, offer, limit)
+  choose(sample, planting, land, Season { year: 2, offer, trees, losses }, limit)
     .seedlings()
     .map(seedling => (Int(seedling.species), seedling.square.column, seedling.square.row))
 }

@@ -6,8 +6,8 @@ import ./grid { Square, square_metres }
 import ./line { Line }
 import ./parish { Costs, Offer, Plan, Workdays, Year }
 import ./planting {
-  Batch, all_of, replants_by_the_rules, has_enough_light, is_planted_seedling, is_well_placed,
-  is_within_stock, is_within_target,
+  Batch, Season, all_of, is_planted_seedling, is_well_placed, is_within_stock, keeps_to_target,
+  replants_by_the_rules,
 }
 import ./side { Side }
 import ./stand { Tree }
@@ -82,7 +82,9 @@ spec fn waters_a_seedling_of(trees: [Tree], watering: Watering) -> Bool {
     and is_planted_seedling(watering.tree)
 }
 
+// A plan with no planting plants nothing. Any other keeps to its target, and replants by the rules.
 pub spec fn plants_by_the_plan(
+  study: Study,
   plan: Plan,
   year: Year,
   trees: [Tree],
@@ -90,34 +92,23 @@ pub spec fn plants_by_the_plan(
   batch: Batch,
 ) -> Bool {
   wish = plan.planting else return all_of(batch).is_empty()
-  replants_by_the_rules(wish, year, trees, losses, batch)
+  keeps_to_target(study, wish, trees, all_of(batch))
+    and replants_by_the_rules(wish, year, trees, losses, batch)
 }
 
-pub fn schedule(
-  study: Study,
-  layout: Layout,
-  year: Year,
-  offer: Offer,
-  trees: [Tree],
-  losses: [Tree],
-  wall: Wall,
-) -> Work {
-  claim keeps_the_rules(study, offer, result) and are_missing(result.built, wall)
+pub fn schedule(study: Study, layout: Layout, season: Season, wall: Wall) -> Work {
+  claim keeps_the_rules(study, season.offer, result) and are_missing(result.built, wall)
   claim every seedling in all_of(result.planted) { not is_in_gateway(layout.line, seedling.square) }
-  claim waters_planted_seedlings(trees, result)
-  claim plants_by_the_plan(layout.plan, year, trees, losses, result.planted)
-  claim if layout.plan.planting?.heirs_wanted() is some(per_old_tree) {
-    is_within_target(study, per_old_tree, trees, all_of(result.planted))
-      and every seedling in all_of(result.planted) {
-        has_enough_light(study, canopy.measure(study.site, study.species, trees).0, seedling)
-      }
-  }
+  claim waters_planted_seedlings(season.trees, result)
+  claim plants_by_the_plan(
+    study, layout.plan, season.year, season.trees, season.losses, result.planted,
+  )
 
   costs = study.parish.workdays_for
-  var left: Workdays = offer.workdays
+  var left: Workdays = season.offer.workdays
 
   section_cost = costs.wall_metre * square_metres
-  is_walling = layout.plan.wall is some(walling) and year >= walling.from_year
+  is_walling = layout.plan.wall is some(walling) and season.year >= walling.from_year
   built: List<Size> = if is_walling {
     wall.first_missing(affordable(left, section_cost))
   } else {
@@ -127,14 +118,14 @@ pub fn schedule(
   left -= section_cost * built.size
 
   watering_years = layout.plan.planting?.watering_years else 0
-  var watered = thirsty(trees, watering_years)
+  var watered = thirsty(season.trees, watering_years)
   watered.truncate(min(watered.size, affordable(left, costs.watering)))
   left -= costs.watering * watered.size
 
   seedling_cost = costs.of_seedling(watering_years)
   planted = if layout.plan.planting is some(wish) {
     limit = affordable(left, seedling_cost)
-    planting.choose(study, wish, year, layout.planting_land, trees, losses, offer, limit)
+    planting.choose(study, wish, layout.planting_land, season, limit)
   } else {
     Batch {}
   }
@@ -143,12 +134,12 @@ pub fn schedule(
   if watering_years > 0 {
     seedlings = planted.seedlings()
     watered.append(List.filled_by(seedlings.size, nth => Watering {
-      at: trees.size + nth,
+      at: season.trees.size + nth,
       tree: seedlings[nth],
     }))
   }
 
-  Work { built, planted, watered, workdays: offer.workdays - left }
+  Work { built, planted, watered, workdays: season.offer.workdays - left }
 }
 
 // The most jobs that fit in the workdays.

@@ -12,7 +12,8 @@ fn scheduled(
   sample = small_study()
   var offer = Offer { from_year: 1, to_year: 100, workdays: Workdays(workdays) }
   offer.seedlings["weira"] = 6
-  schedule(sample, Layout.new(sample, plan), year, offer, trees, [], Wall.unbuilt(missing_sections))
+  season = Season { year, offer, trees }
+  schedule(sample, Layout.new(sample, plan), season, Wall.unbuilt(missing_sections))
 }
 
 fn totals(work: Work) -> Text {
@@ -80,15 +81,9 @@ test "nothing is planted in the gateway of an entrance that stands back from the
   sample = Study { ..small_study(), site: samples.site_of("....fff\n=E==fCf\n....fff") }
   var offer = Offer { from_year: 1, to_year: 1, workdays: 99 }
   offer.seedlings["weira"] = 99
-  planted = schedule(
-    sample,
-    Layout.new(sample, everything),
-    1,
-    offer,
-    [],
-    [],
-    Wall.unbuilt(0),
-  ).planted.seedlings()
+  season = Season { year: 1, offer, trees: [] }
+  work = schedule(sample, Layout.new(sample, everything), season, Wall.unbuilt(0))
+  planted = work.planted.seedlings()
   expect not planted.any(seedling => seedling.square == Square { column: 4, row: 1 })
   expect planted.size == 7
 }
