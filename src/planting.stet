@@ -6,7 +6,7 @@ import ./line { Line }
 import ./parish { Offer, Planting, Year, Zone }
 import ./site { Site, is_beside_entrance, is_soil }
 import ./stand { SpeciesId, Tree, census }
-import ./stock { Stock }
+import ./stock { Stock, is_bright_enough }
 import ./study { Study }
 
 const nursery_height_m = 0.5
@@ -221,11 +221,10 @@ spec fn is_drawn_from(stock: Stock, crowns: Canopy, seedlings: [Tree], left: Sto
       left.drawn[id] == stock.drawn[id] + census(seedlings, id)
         and heirs_of(seedlings, id) == census(seedlings, id)
     })
-    and (stock.aim is not :even_heirs(successions) or every seedling in seedlings {
-      seedling.species < successions.size
-        and crowns.floor_light.has(seedling.square)
-        and crowns.floor_light.at(seedling.square) >= successions[seedling.species].light_need
-    })
+    and every seedling in seedlings {
+      crowns.floor_light.has(seedling.square)
+        and is_bright_enough(stock.aim, seedling.species, crowns.floor_light.at(seedling.square))
+    }
 }
 
 fn take_seedling(edit stock: Stock, species: SpeciesId, square: Square) -> Tree {

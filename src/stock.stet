@@ -80,9 +80,16 @@ pub fn Stock.suits(self, id: SpeciesId, light: F64) -> Bool {
   }
 }
 
+pub spec fn is_bright_enough(aim: Aim, id: SpeciesId, light: F64) -> Bool {
+  aim is not :even_heirs(successions)
+    or (id < successions.size and light >= successions[id].light_need)
+}
+
 // Of the species that suit a square with this light, the scarcest, or the first in a tie.
 pub fn Stock.scarcest(self, light: F64) -> SpeciesId? {
-  claim if result is some(id) { id < @allowed.size and @suits(id, light) }
+  claim if result is some(id) {
+    id < @allowed.size and @drawn[id] < @allowed[id] and is_bright_enough(@aim, id, light)
+  }
 
   var best: SpeciesId? = none
   for id in 0..@allowed.size {
