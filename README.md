@@ -1,17 +1,16 @@
 # Church Forest Renewal
 
-Grows a small church forest tree by tree for a century, and compares walls, planting and watering by
-whether young trees replace the old canopy.
+Many Ethiopian Orthodox churches are surrounded by old forest, where livestock may leave few young trees to
+follow the old ones. This program helps a parish and its forester decide what to do about that. It grows their
+forest tree by tree for a century, and compares plans for walls, planting and watering by whether young trees
+replace the old canopy.
 
-Build it with `stet build`, and then try it on `example/`, an invented parish with invented figures:
+## Comparing plans
+The folder `example/` describes an invented parish, with invented figures. From the top of this project, build
+the program and compare that parish's plans:
 
-    tmp/main compare example                 # rank the plans, and name species with no successors
-    tmp/main report example > tmp/plans.html # the same as a web page, with maps of the future canopy
-    tmp/main map example wall --year 50      # one plan's canopy, in the terminal
-    tmp/main ledger example wall-plant       # each species' tree counts, year by year, as CSV
-    tmp/main work example wall-plant         # each year's work beside the offer, as CSV
-    tmp/main needs example wall-heirs        # what keeps each species from its target, as CSV
-    tmp/main sheet example wall-heirs        # one year's jobs and where each is, as CSV
+    stet build
+    tmp/main compare example
 
 The comparison begins:
 
@@ -28,14 +27,11 @@ An **old tree** was an adult at the survey. A **successor** wasn't, and is a liv
 An old tree is **replaced** only by a successor of its own species, one for one, so planting that
 crowds out another species can lower a plan's score. Doing nothing is always compared, as `no-action`.
 
-Chance matters, so `compare` and `report` average 20 runs of each plan (`--runs N`), and name every
-species, surveyed or to be planted, that has no successor in one or more of them. The other commands
-follow one run (`--run N`). The same `--seed N` gives the same results. The exit code is 1 for a mistake
-in a file or a plan's name, 2 for a bad option or a file that can't be read, and 3 if the output can't be
-written. A pipe that's closed early ends it quietly, with 141.
+Chance matters, so the figures are the averages of 20 runs of each plan. The comparison goes on to name every
+species, surveyed or to be planted, that has no successor in one or more of those runs.
 
 ## Describing your own forest
-Copy `example/`, and edit its four files.
+Copy `example/`, and edit its four files: site.txt, trees.csv, species.csv and parish.json.
 
 **site.txt** is a map with north at the top, and a character for each square of 5 m by 5 m:
 
@@ -44,49 +40,18 @@ Copy `example/`, and edit its four files.
 | `f` forest | `.` pasture | `x` field, never planted | `C` church |
 | `=` path | `E` entrance to the forest | `+` grave | `G` gathering place |
 
-Draw a path from each entrance to the edge of the map, joined side to side, so that a wall knows where
-to leave a gate. Draw an inner gate or a church door as path. Draw the way on to the church too, if it
-leaves the forest: a wall has gates for entrances and their paths, for public ground that crosses it, and
-otherwise only so that no patch of forest is shut in.
+Draw a path from each entrance to the edge of the map, so that a wall knows where to leave a gate. Join every
+path side to side, and not corner to corner. Draw an inner gate or a church door as path, and draw the way on
+to the church if it leaves the forest. Paths, entrances, gathering places, graves and the church are all
+**public ground**.
 
-Gates are found only along squares that are joined side to side. So, under any plan, a map is refused if two
-`=` squares touch at a corner, where neither of the other two squares is public ground (path, entrance,
-gathering place, grave or church) and at least one is pasture or field. The first such step is named, by the
-line and column of its upper `=`. A step between two forest squares is accepted, but no gate is found by
-way of it.
+**trees.csv** has a row for each tree. It gives the tree's `species`, its `east_m` and `south_m` from the map's
+north-west corner, its `height_m`, and its `age` if that's known. A missing age is estimated from the height,
+and other columns are ignored.
 
-**One wall, or a wall for each grove?** A wall takes in any straight strip of public ground, along a line or
-a column, that has forest at both ends, as a road or a gathering place that parts a forest has. But it leaves
-out a strip that's a path across open country: one that's more than three times as long as the public ground
-is wide, at some point with no forest on either side. Each grove then has its own wall, with a gate where the
-path goes in. Draw it at least one square into each grove, since a path that stops at the forest's edge may
-get no gate unless it comes from an entrance.
-
-The rule's limit is that it goes by shape alone. A path that's 5 m wide and 15 m from forest to forest still
-joins two groves in one wall. So does a gathering place that's 35 m wide and 100 m from forest to forest,
-while one that's 30 m wide gives them a wall each.
-
-**Each entrance has its own way in,** however the roads are joined. A square of road outside the wall, or of
-other public ground there, belongs to the entrance with the shortest walk to it along those roads, or in a
-tie, to the first in reading order. An entrance's walk is counted from its nearest step outside the wall, so
-one that's inside starts at its nearest gate. Its paths end where another's stretch begins, and get a gate
-where they come up to the wall. If they never do, an entrance that stands back gets a gate in the section
-that's nearest to it.
-
-Each gate is 5 m wide, and an **opening** is an unbroken stretch of them around one patch, corners
-included. One of up to 20 m lets in no more livestock than a single gate. Each further 5 m counts against
-that patch's shelter as a section of wall that's always missing, though nobody builds or pays for it, and
-it isn't in `wall_missing_m` or the wall's length. `compare` ends by naming each opening over 20 m, with
-its whole width and the first square just inside it, and `report` gives the same in that plan's section:
-
-    Openings too wide for a gate, which let livestock in
-    wide-wall: 135 m at line 10, column 8
-
-**trees.csv** has a row for each tree: `species`, `east_m` and `south_m` from the map's north-west
-corner, `height_m`, and `age` if it's known. A missing age is estimated from the height. Other columns
-are ignored. But if there's no `age` column, a heading is refused, by name, if it has `age` in it, in capitals
-or not, with no letter from a to z just before or after. So `age_years` and `Age (yrs)` are refused, while
-`village` and `damage` are ignored.
+    species,east_m,south_m,height_m,age
+    Bisana,99,37,15,50
+    Bisana,77,38,2.1,
 
 **species.csv** has a row for each species:
 
@@ -101,11 +66,7 @@ or not, with no letter from a to z just before or after. So `age_years` and `Age
 | `light_need` | the percentage of daylight below which it starts to die of shade |
 | `drought_tolerance`, `palatability` | from 0 to 100: how well it bears drought, and how much livestock like it. Livestock kill half as many seedlings at a palatability of 0 as at 100, since they trample what they don't eat |
 
-In either CSV file, a cell may hold a line break or a comma, but one with both is refused, with the line
-where its row begins. That's what stray quotation marks make: two ditto marks (`"`) would turn all the rows
-between them into one cell.
-
-**parish.json** has the rest:
+**parish.json** has the grazing, the work that volunteers offer, and the plans to compare:
 
 | Field | Meaning |
 |-|-|
@@ -117,6 +78,32 @@ between them into one cell.
 | `plans` | each has a `name`, and may have a `wall` and a `planting` |
 | `wall` | `setback_m` takes in the pasture within that distance of the forest (0), and `from_year` is when building starts (1) |
 | `planting` | `zone` is `gaps` for anywhere in the forest, or `edge` for the forest within 15 m of pasture, a field or the map's edge, and any pasture inside the wall. A clearing counts as pasture. Optional: `species` (all that are offered), `from_year` (1), `to_year` (100), `watering_years` (0), `heirs_per_old_tree` (no target) and `replant` (`false`) |
+
+## The other commands
+    tmp/main report example > tmp/plans.html # the comparison as a web page, with maps of the future canopy
+    tmp/main map example wall --year 50      # one plan's canopy, in the terminal
+    tmp/main ledger example wall-plant       # each species' tree counts, year by year, as CSV
+    tmp/main work example wall-plant         # each year's work beside the offer, as CSV
+    tmp/main needs example wall-heirs        # what keeps each species from its target, as CSV
+    tmp/main sheet example wall-heirs        # one year's jobs and where each is, as CSV
+
+`compare` and `report` average 20 runs of each plan, or as many as `--runs N` asks for. The other commands
+follow one run, which `--run N` chooses. The same `--seed N` always gives the same results.
+
+The exit code is 1 for a mistake in a file or a plan's name, 2 for a bad option or a file that can't be read,
+and 3 if the output can't be written. A pipe that's closed early ends the program quietly, with 141.
+
+## Limits to know about
+- A wall that's never finished looks useless in `compare`, since a wall does little until it's nearly whole.
+  The column `wall_missing_m` in `work` shows whether that's the reason.
+- A setback reaches across a narrow field, and walls the pasture beyond it.
+- A plan whose species are never offered plants nothing. The only sign in the ranking is a 0 under Planted.
+- `map` leaves out a wall that runs along public ground, and may draw a gate at an inner corner as wall.
+  `sheet` is exact, so build from that.
+- An entrance whose path touches only a small wayside patch of forest gets its gate there, and none in the
+  main wall. Draw its path on to the main forest to give it one.
+- The rates of death and seed fall, in src/nature.stet, are assumptions, and aren't fitted to field data. Use the
+  results to compare plans, and not as a forecast.
 
 ## Planting to a target
 Give a planting `heirs_per_old_tree`, a whole number from 1 to 100, to plant what the old canopy lacks. The
@@ -194,12 +181,67 @@ A gate or a wall has the square just inside it, and the `side` of that square th
 in the order above, each in reading order, and then north, east, south and west. A year without work has
 only the heading.
 
-`needs` and `sheet` follow the same run as `ledger` and `work`. **Later years' sheets depend on luck:** which
-seedlings die, which trees fall and where the wall crumbles will differ in the real forest. So survey again
-before a later year's work, and take year 1 of a sheet that's made from the new survey. That sheet starts
-with no wall, and takes every tree as surveyed, not planted. So cross off the sections that already stand,
-and allow for earlier plantings that are still under 2 m, which it neither waters nor counts as heirs.
+`needs` and `sheet` follow the same run as `ledger` and `work`.
+
+### A sheet for a later year
+Later years' sheets depend on luck. Which seedlings die, which trees fall and where the wall crumbles will all
+differ in the real forest. So once the wall stands, make each year's sheet from a new survey:
+
+1. Copy your folder, and put the new survey in its trees.csv.
+2. In the plan, start the wall in year 2, by giving its `wall` a `"from_year": 2`. The program always begins
+   with no wall, and would otherwise spend year 1 building the one that you already have. Leave the wall in
+   the plan, so that its gateways are kept clear. The planting should start in year 1.
+3. Make this year's offer the offer for year 1, less any workdays that you need for mending the wall.
+4. Run `sheet` for year 1.
+
+That sheet lists no walling, so find the breaches on the ground. It takes every tree as surveyed, and not as
+planted. So allow for earlier plantings that are still under 2 m, which it neither waters nor counts as heirs.
 Nor does it know of any that died, so it lists no replacements.
+
+## Where a wall and its gates go
+A wall has gates for entrances and their paths, for public ground that crosses it, and otherwise only so that
+no patch of forest is shut in.
+
+**One wall, or a wall for each grove?** A wall takes in any straight strip of public ground, along a line or
+a column, that has forest at both ends, as a road or a gathering place that parts a forest has. But it leaves
+out a strip that's a path across open country: one that's more than three times as long as the public ground
+is wide, at some point with no forest on either side. Each grove then has its own wall, with a gate where the
+path goes in. Draw it at least one square into each grove, since a path that stops at the forest's edge may
+get no gate unless it comes from an entrance.
+
+The rule's limit is that it goes by shape alone. A path that's 5 m wide and 15 m from forest to forest still
+joins two groves in one wall. So does a gathering place that's 35 m wide and 100 m from forest to forest,
+while one that's 30 m wide gives them a wall each.
+
+**Each entrance has its own way in,** however the roads are joined. A square of road outside the wall, or of
+other public ground there, belongs to the entrance with the shortest walk to it along those roads, or in a
+tie, to the first in reading order. An entrance's walk is counted from its nearest step outside the wall, so
+one that's inside starts at its nearest gate. Its paths end where another's stretch begins, and get a gate
+where they come up to the wall. If they never do, an entrance that stands back gets a gate in the section
+that's nearest to it.
+
+**Wide openings let livestock in.** Each gate is 5 m wide, and an **opening** is an unbroken stretch of them around one patch, corners
+included. One of up to 20 m lets in no more livestock than a single gate. Each further 5 m counts against
+that patch's shelter as a section of wall that's always missing, though nobody builds or pays for it, and
+it isn't in `wall_missing_m` or the wall's length. `compare` ends by naming each opening over 20 m, with
+its whole width and the first square just inside it, and `report` gives the same in that plan's section:
+
+    Openings too wide for a gate, which let livestock in
+    wide-wall: 135 m at line 10, column 8
+
+## Three slips that are refused
+Gates are found only along squares that are joined side to side. So, under any plan, a map is refused if two
+`=` squares touch at a corner, where neither of the other two squares is public ground and at least one is
+pasture or field. The first such step is named, by the line and column of its upper `=`. A step between two
+forest squares is accepted, but no gate is found by way of it.
+
+If trees.csv has no `age` column, a heading is refused, by name, if it has `age` in it, in capitals or not, with
+no letter from a to z just before or after. So `age_years` and `Age (yrs)` are refused, while `village` and
+`damage` are ignored.
+
+In either CSV file, a cell may hold a line break or a comma, but one with both is refused, with the line
+where its row begins. That's what stray quotation marks make: two ditto marks (`"`) would turn all the rows
+between them into one cell.
 
 ## What a year does
 Volunteers build or mend the wall, then water, then replace last year's losses if the plan replants, and
@@ -212,15 +254,15 @@ A seedling's yearly chance of being killed by livestock is the grazing on its sq
 times (0.6 + 0.4 × exposure), times (0.5 + palatability / 200). Exposure runs from 0 under closed canopy
 to 1 in the open.
 
-The rates, in src/nature.stet, are assumptions, and aren't fitted to field data. Use the results to compare
-plans, and not as a forecast.
-
 ## What's proved, and what's tested
+A rule that's proved has been checked by the compiler for every input, while one that's tested has been tried
+on examples and on random parishes. `stet prove` checks the proofs, and `stet test --scripts` runs the tests.
+
 The proofs hold for any map, offer and plan once they've been read, in any run that finishes. They stop
 at the figures that are handed over to be printed or drawn. Each year has a **record** of its work and its
 tree counts, from which `ledger`, `work` and `sheet` are printed.
 
-**The ground**
+**The ground.** These are proved:
 - Seedlings are planted only on forest or pasture, so never on a path, a grave or a gathering place. Wild
   ones come up only on forest or pasture too.
 - Nothing is planted in a square that shares a side with an entrance, or on either side of a gate in the
@@ -229,11 +271,11 @@ tree counts, from which `ledger`, `work` and `sheet` are printed.
   gathering place, grave or church), or closes one off at the edge of the map. So a way that's drawn on
   public ground, side to side, stays open.
 
-Only tested: where the wall runs, and so how long it is; that it goes all the way round and shuts nothing
-in; that each entrance has a way from outside, which stretch of road is whose, and that each gets its own
-way in; and finding the wide openings, naming them, and the shelter that they cost.
+Where the wall runs, and so how long it is, is only tested. So is that it goes all the way round and shuts
+nothing in, and that each entrance has a way from outside and its own way in, on its own stretch of road.
+Finding the wide openings, naming them, and the shelter that they cost are only tested too.
 
-**The trees**
+**The trees.** These are proved:
 - A year's work leaves every living tree as it was, and adds just the seedlings in that year's record.
   Only nature then changes them.
 - For each species, the living trees at the start of a year, plus those seeded and planted, less those that
@@ -243,10 +285,10 @@ way in; and finding the wide openings, naming them, and the shelter that they co
   That's for palatabilities at least a millionth apart, a grazing of one in a million or more, and an
   exposure from 0 to 1.
 
-Only tested: growth, seed fall, and which trees die and of what; working out the daylight, grazing and
-exposure on a square; the size of the risk from livestock; and what a wall or water does for a tree.
+Growth, seed fall, and which trees die and of what are only tested. So are the daylight, grazing and exposure
+on a square, the size of the risk from livestock, and what a wall or water does for a tree.
 
-**The work**
+**The work.** These are proved:
 - A year's planting uses no more seedlings of a species than were offered for that year. Its walling,
   watering and planting together cost no more workdays than were offered.
 - No offer is spent twice: each year comes once, no year has two offers, and no two species share a name.
@@ -271,10 +313,8 @@ These rules limit the work, and a program that did no work would keep them all. 
 - which square and species each new seedling gets, that its square is vacant, and that no seedling, new or
   a replacement, goes in under a quarter of the daylight
 - all that `needs` says, and that a sheet has the right year, order and compass sides
-- that a plan that doesn't replant fares as it did before any could, and if it has no target, as it did
-  before there were targets. That's by checksums of the example's books and maps
 
-**The comparison**
+**The comparison.** These are proved:
 - Every plan is compared, over the same numbered runs. A run's seedlings and workdays are the sums of
   its hundred yearly records, and its successors and replaced trees are counted as defined above.
 - No plan is ranked below one that replaces fewer old trees, or as many for more workdays.
@@ -283,10 +323,11 @@ These rules limit the work, and a program that did no work would keep them all. 
 - The run that the report grows for a plan's maps is a middle one: no more than half of the plan's runs
   did worse, and no more than half did better.
 
-**Also only tested:** reading the files, including what's refused, that no row is swallowed by another, and
-which surveyed trees count as old; looking up a square's ground on the map; the canopy's area; the averages;
-passing each year on to the books and maps; and all that's printed or drawn, including that the
-comparison's totals agree with the printed books.
+**The rest is only tested.** That covers reading the files, including what's refused, that no row is swallowed
+by another, and which surveyed trees count as old. It covers looking up a square's ground on the map, the
+canopy's area, the averages, and passing each year on to the books and maps. It also covers all that's printed
+or drawn, including that the comparison's totals agree with the printed books. Checksums of the example's books
+and maps test that a seed's results stay the same.
 
-**Checked as it runs:** indexes and arithmetic that the compiler couldn't prove safe. It isn't proved
+Indexes and arithmetic that the compiler couldn't prove safe are checked as the program runs. It isn't proved
 that the program never stops on one, though tests try damaged files and the most extreme figures.
